@@ -1,0 +1,32 @@
+// Made-up players, for other tests to use.
+import ./estimate { Side }
+import ./stage { Cue, Flash, Stage }
+import ./swing { Heading, Sea }
+import ./watch { Watch }
+
+// A sharp eye that sees the mast `lead` milliseconds further on than it is, and that needs a spark
+// to be `bias` milliseconds to the right of that to call it level.
+pub data Eye { lead: Int = 0, bias: Int = 0 }
+
+pub fn Eye.judge(self, heading: Heading, offset: Int) -> Side {
+  if offset > heading.sign * @lead + @bias { :right } else { :left }
+}
+
+pub fn first_flash(cue: Cue) -> Flash {
+  var stage = Stage()
+  for count in 1..1000 {
+    if stage.advance(count * 20, cue, 0).flash() is some(flash) { return flash }
+  }
+
+  panic("no spark came")
+}
+
+pub fn stand_watch(sea: Sea, eye: Eye) -> Watch {
+  var stood = Watch(sea)
+  while stood.reading() is none {
+    flash = first_flash(Cue { sea, aims: stood.aims() })
+    stood.record(flash, eye.judge(flash.heading(), flash.offset()))
+  }
+
+  stood
+}

@@ -1,0 +1,42 @@
+import ./sailors { Eye, first_flash, stand_watch }
+import ./stage { Cue }
+
+type Lead = Int where -40 <= it <= 90
+type Bias = Int where -30 <= it <= 30
+
+fn reading_for(sea: Sea, eye: Eye) -> Reading {
+  stand_watch(sea, eye).reading() else panic("the watch is over")
+}
+
+test "a watch tells a lead from a bias" (sea: Sea, lead: Lead, bias: Bias) {
+  reading = reading_for(sea, Eye { lead, bias })
+  expect (reading.lead_ms() - lead).abs() <= 16
+  expect (reading.bias_ms() - bias).abs() <= 16
+}
+
+test "a liking for one side gives no lead at all, however strong it is" (sea: Sea, bias: i16) {
+  expect reading_for(sea, Eye { bias }).lead_ms() == 0
+}
+
+test "a reading's figures" {
+  reading = Reading { sea: :breeze, leftward: -40, rightward: 80 }
+  expect reading.lead_ms() == 60 and reading.bias_ms() == 20 and reading.lead_mm() == 300
+}
+
+test "a direction that's two ahead has to wait" {
+  var stood = Watch(:swell)
+  for _ in 0..2 {
+    aims = Aims { rightward: stood.aims().rightward }
+    stood.record(first_flash(Cue { sea: :swell, aims }), :left)
+  }
+
+  expect stood.rightward.size == 2 and stood.aims() == Aims { leftward: 0 }
+}
+
+test "a spark counts once, and only in its own sea" {
+  var stood = Watch(:swell)
+  flash = first_flash(Cue { sea: :swell, aims: Aims { rightward: 0 } })
+  for _ in 0..2 { stood.record(flash, :left) }
+  stood.record(first_flash(Cue { sea: :gale, aims: Aims { leftward: 0 } }), :left)
+  expect stood.rightward == [Answer { offset: 0, said: :left }] and stood.leftward.is_empty()
+}

@@ -1,0 +1,102 @@
+// The whole visit, from the first screen to the last.
+import ./estimate { Side }
+import ./lookout { Lookout, rest_ms, settle_ms }
+import ./stage { Aims, Cue, Frame }
+import ./swing { Sea }
+import ./watch { Watch }
+
+pub type Phase = welcome | briefing(Sea) | watch(Watch) | landfall
+
+pub type Voyage {
+  pub readonly phase: Phase = :welcome,
+  pub readonly finished: List<Watch> = [],
+  pub readonly is_paused: Bool = false,
+  // The picture has stalled since the last question.
+  pub readonly has_stuttered: Bool = false,
+  lookout: Lookout = :resting(settle_ms),
+}
+  // Every watch that counts has had as many leftward sweeps as rightward ones.
+  claim every stood in @finished { stood.leftward.size == 8 and stood.rightward.size == 8 }
+
+pub fn Voyage.new() -> Voyage { Voyage {} }
+
+pub fn Voyage.sea(self) -> Sea {
+  match @phase {
+    :welcome | :landfall => :swell
+    :briefing(sea) => sea
+    :watch(stood) => stood.sea
+  }
+}
+
+// Whether the player should have their eyes on the sky, and not on something to read.
+pub fn Voyage.is_underway(self) -> Bool { @phase is :watch(_) }
+
+pub fn Voyage.is_asking(self) -> Bool { @lookout is :asking(_) }
+
+pub fn Voyage.cue(self) -> Cue {
+  aims = if @lookout is :watching(wanted) { wanted } else { Aims {} }
+  Cue { sea: @sea(), aims, is_still: @is_paused }
+}
+
+// Takes in a frame that has been drawn.
+pub fn Voyage.see(edit self, frame: Frame) {
+  if @is_paused or not @is_underway() { return }
+  if @lookout.is_upset_by(frame) { @has_stuttered = true }
+  @lookout = @lookout.after(frame, () => @aims())
+  if @is_asking() { @has_stuttered = false }
+}
+
+fn Voyage.aims(self) -> Aims {
+  if @phase is :watch(stood) { stood.aims() } else { Aims {} }
+}
+
+// Goes on from a screen that has something to read.
+pub fn Voyage.proceed(edit self) {
+  match @phase {
+    :welcome => @enter(:briefing(:swell))
+    :briefing(sea) => @enter(:watch(Watch(sea)))
+    :watch(_) | :landfall => {}
+  }
+}
+
+pub fn Voyage.answer(edit self, said: Side) {
+  // Pressing a button early, or twice, does nothing.
+  claim if not old @is_asking() { identical(self, old self) }
+  claim not @is_asking()
+
+  :asking(flash) = @lookout else return
+  @lookout = :resting(rest_ms)
+  if @phase is :watch(stood) {
+    var updated = stood
+    updated.record(flash, said)
+    @carry_on(updated)
+  }
+}
+
+fn Voyage.carry_on(edit self, take stood: Watch) {
+  if stood.reading() is none {
+    @phase = :watch(stood)
+    return
+  }
+
+  @finished.push(stood)
+  @enter(if Sea.all.get(@finished.size) is some(sea) { :briefing(sea) } else { :landfall })
+}
+
+// For a spark that wasn't seen. It doesn't count, and another takes its place.
+pub fn Voyage.pass(edit self) {
+  if @is_asking() { @lookout = :resting(rest_ms) }
+}
+
+// A question doesn't outlast a pause, since its spark will have been forgotten.
+pub fn Voyage.toggle_pause(edit self) {
+  @is_paused = not @is_paused
+  @lookout = :resting(settle_ms)
+}
+
+fn Voyage.enter(edit self, take phase: Phase) {
+  @phase = phase
+  @lookout = :resting(settle_ms)
+  @is_paused = false
+  @has_stuttered = false
+}

@@ -1,0 +1,124 @@
+import ./sailors { Eye }
+import ./stage { Flash, Stage }
+
+// A voyage with its stage, and every flash that has been drawn.
+type Ship {
+  voyage: Voyage = Voyage(),
+  stage: Stage = Stage(),
+  now: Int = 0,
+  drawn: List<Flash> = [],
+}
+
+fn Ship.tick(edit self, ms: Int = 20) {
+  @now += ms
+  frame = @stage.advance(@now, @voyage.cue(), @now % 181 - 90)
+  if frame.flash() is some(flash) { @drawn.push(flash) }
+  @voyage.see(frame)
+}
+
+fn Ship.next_flash(edit self) -> Flash {
+  count = @drawn.size
+  for _ in 0..500 {
+    @tick()
+    if @drawn.get(count) is some(flash) { return flash }
+  }
+
+  panic("no spark came in ten seconds")
+}
+
+fn Ship.next_question(edit self) -> Flash {
+  flash = @next_flash()
+  for _ in 0..10 { @tick() }
+  expect @voyage.is_asking()
+  flash
+}
+
+fn Ship.answered(self) -> Int {
+  if @voyage.phase is :watch(stood) { stood.answered() } else { panic("there's no watch") }
+}
+
+fn on_first_watch() -> Ship {
+  var ship = Ship {}
+  for _ in 0..2 { ship.voyage.proceed() }
+  ship
+}
+
+fn Ship.stand_watches(edit self, eye: Eye) {
+  while @voyage.finished.size < 3 {
+    @voyage.proceed()
+    flash = @next_question()
+    @voyage.answer(eye.judge(flash.heading(), flash.offset()))
+  }
+}
+
+test "a voyage draws eight sparks each way in each sea, and records each as it was drawn" {
+  var ship = on_first_watch()
+  ship.stand_watches(Eye { lead: 60 })
+  expect ship.drawn.size == 48
+  expect ship.voyage.finished.map(stood => stood.sea) == [:swell, :breeze, :gale]
+  for stood in ship.voyage.finished {
+    for (heading, answers) in [(-1, stood.leftward), (1, stood.rightward)] {
+      frames = ship.drawn
+        .map(flash => flash.frame)
+        .filter(frame => frame.swing.sea == stood.sea and frame.swing.heading.sign == heading)
+      gaps = frames.filter_map(frame => frame.spark.map(spark => spark - frame.masthead()))
+      expect gaps == answers.map(answer => answer.offset * stood.sea.speed)
+    }
+  }
+}
+
+test "an answer counts once, and only after its spark" {
+  var ship = on_first_watch()
+  ship.voyage.answer(:left)
+  _ = ship.next_flash()
+  ship.voyage.answer(:left)
+  expect ship.answered() == 0
+  for _ in 0..1000 { ship.tick() }
+  expect ship.drawn.size == 1
+  for _ in 0..2 { ship.voyage.answer(:left) }
+  expect ship.answered() == 1
+}
+
+test "a spark that's followed by a stall isn't asked about" {
+  var ship = on_first_watch()
+  _ = ship.next_flash()
+  ship.tick(300)
+  expect ship.voyage.has_stuttered and not ship.voyage.is_asking()
+  _ = ship.next_question()
+  expect not ship.voyage.has_stuttered and ship.answered() == 0
+}
+
+test "a pause stops the ship and drops the question" {
+  var ship = on_first_watch()
+  _ = ship.next_question()
+  ship.voyage.toggle_pause()
+  ship.voyage.answer(:left)
+  for _ in 0..1000 { ship.tick() }
+  expect ship.drawn.size == 1 and ship.answered() == 0
+  ship.voyage.toggle_pause()
+  _ = ship.next_question()
+}
+
+type Mishap = wait(u8) | question(Side) | press(Side) | pass | pause | proceed
+
+test "whatever happens on the way, the voyage can be finished" (mishaps: List<Mishap>) {
+  var ship = on_first_watch()
+  for mishap in mishaps {
+    match mishap {
+      :wait(ms) => for _ in 0..20 { ship.tick(ms) }
+      :question(said) => {
+        for _ in 0..300 { ship.tick() }
+        ship.voyage.answer(said)
+      }
+      :press(said) => ship.voyage.answer(said)
+      :pass => ship.voyage.pass()
+      :pause => ship.voyage.toggle_pause()
+      :proceed => ship.voyage.proceed()
+    }
+  }
+
+  ship.voyage.toggle_pause()
+  if ship.voyage.is_paused { ship.voyage.toggle_pause() }
+  ship.stand_watches(Eye {})
+  expect ship.voyage.finished.map(stood => stood.sea) == [:swell, :breeze, :gale]
+}

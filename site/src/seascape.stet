@@ -8,7 +8,7 @@ pub view Seascape() {
   <canvas
     id="seascape"
     role="img"
-    aria-label="The sea at night"
+    aria-label="A ship rolling at night"
     on.mount={await run(element)}
   ></canvas>
 }

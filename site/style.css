@@ -2,11 +2,145 @@
 
 @palette { color: #f0b35a; gray: cool }
 
-html, body { background: #040814; }
+:root {
+  --font-heading: "Iowan Old Style", "Palatino Linotype", Palatino, Georgia, "Liberation Serif", serif;
+  --radius: 10px;
+  --night: #040814;
+  --ink: #e9edf5;
+  --faint-ink: #a3b1c8;
+  --lamp: #ffc46e;
+  --spark: #82beff;
+  --line: rgb(163 177 200 / 0.22);
+}
+
+html, body { background: var(--night); }
+
+main { color: var(--ink); background: none; outline: none; }
+h1, h2 { font-weight: 400; }
+small { color: var(--faint-ink); }
+
+button.primary {
+  padding: 0.7rem 1.4rem;
+  height: auto;
+  background: var(--lamp);
+  color: #1d1303;
+  font-size: 1rem;
+  font-weight: 600;
+}
+
+button.primary:hover { background: #ffd697; }
+
+.kicker {
+  color: var(--lamp);
+  font-size: 0.78rem;
+  letter-spacing: 0.14em;
+  text-transform: uppercase;
+}
 
 #seascape {
   position: fixed;
   inset: 0;
   width: 100%;
   height: 100%;
+}
+
+/* Text sits beside the ship on a wide screen, and below it on a tall one. */
+
+.story {
+  position: fixed;
+  inset: 0 auto 0 0;
+  display: grid;
+  align-content: safe center;
+  gap: 1.1rem;
+  width: min(37rem, 52vw);
+  padding: 1.5rem 4vw 1.5rem 6vw;
+  overflow-y: auto;
+  background: linear-gradient(to right, rgb(4 8 20 / 0.8), rgb(4 8 20 / 0.55) 60%, transparent);
+  animation: appear 0.6s both;
+}
+
+.story h1 {
+  margin-top: 0.5rem;
+  font-size: clamp(1.9rem, min(5vw, 9vh), 4.2rem);
+  line-height: 1.04;
+}
+
+.story > p { font-size: clamp(0.95rem, 2.4vh, 1.12rem); line-height: 1.55; }
+.story footer { display: flex; flex-wrap: wrap; align-items: center; gap: 0.75rem; }
+
+@media (max-aspect-ratio: 1/1) {
+  .story {
+    inset: auto 0 0;
+    width: auto;
+    max-height: 100%;
+    gap: 0.8rem;
+    padding: 4rem max(1.4rem, 50vw - 17rem) max(1.6rem, 4vh);
+    background: linear-gradient(transparent, rgb(4 8 20 / 0.86) 4.5rem);
+  }
+
+  .story h1 { font-size: clamp(1.9rem, 7vw, 3.4rem); }
+  .story > p { font-size: 1rem; }
+}
+
+@keyframes appear { from { opacity: 0; } }
+
+/* The controls for a watch are dim, so that they don't draw the eye from the star. */
+
+.top-bar {
+  position: fixed;
+  inset: 0 0 auto;
+  display: flex;
+  align-items: start;
+  justify-content: space-between;
+  padding: 1rem 1.25rem;
+  color: var(--faint-ink);
+}
+
+.top-bar h1 { font-size: 1.2rem; color: inherit; }
+.top-bar button { color: inherit; }
+.pips { display: flex; gap: 3px; margin-top: 0.4rem; }
+.pips span { width: 6px; height: 6px; border-radius: 50%; background: var(--line); }
+.pips .done { background: var(--lamp); }
+
+.deck {
+  position: fixed;
+  inset: auto 0 0;
+  display: grid;
+  grid-template-columns: minmax(0, 13rem) minmax(0, 21rem) minmax(0, 13rem);
+  grid-template-areas: "left prompt right" "left middle right";
+  justify-content: center;
+  gap: 0.1rem 1rem;
+  padding: 1.5rem 1rem min(1.25rem, 2vh);
+  background: linear-gradient(transparent, rgb(4 8 20 / 0.7));
+  user-select: none;
+}
+
+.deck p { grid-area: prompt; text-align: center; color: var(--faint-ink); font-size: 1rem; }
+.deck.asking p { color: var(--ink); }
+.deck .ghost { grid-area: middle; justify-self: center; color: var(--faint-ink); }
+
+.deck .side {
+  height: auto;
+  min-height: 3.75rem;
+  border: 1px solid var(--line);
+  background: rgb(12 22 42 / 0.7);
+  color: var(--ink);
+  font-size: 1.1rem;
+  touch-action: manipulation;
+  transition: border-color 0.2s, opacity 0.2s, background 0.2s;
+}
+
+.deck .side:first-of-type { grid-area: left; }
+.deck .side:last-of-type { grid-area: right; }
+.deck.asking .side { border-color: rgb(255 196 110 / 0.6); }
+.deck .side.said { background: rgb(255 196 110 / 0.3); opacity: 1; }
+
+@media (max-width: 44rem) and (max-aspect-ratio: 1/1) {
+  .deck {
+    grid-template-columns: 1fr 1fr;
+    grid-template-areas: "prompt prompt" "left right" "middle middle";
+    gap: 0.6rem;
+  }
+
+  .deck .side { min-height: 4.5rem; }
 }

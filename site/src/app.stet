@@ -1,7 +1,44 @@
+import widgets/shortcuts { Command }
+import ./cards
+import ./deck
+import ./game
 import ./seascape { Seascape }
+import ./watch { sparks_each_way }
+
+type Order = say_left | say_right | pass | pause
+
+const orders = [
+  Command { id: Order.say_left, label: "The spark was on the left", keys: "left" },
+  Command { id: Order.say_right, label: "The spark was on the right", keys: "right" },
+  Command { id: Order.pass, label: "I missed the spark", keys: "down" },
+  Command { id: Order.pause, label: "Pause or resume", keys: "escape" },
+]
+
+var listener = shortcuts.Listener()
+
+// A key that's held down would otherwise answer every spark as soon as it came.
+fn press(event: KeyEvent) {
+  if event.repeat or not game.trip.is_underway() { return }
+  order = @listener.press(event, orders) else return
+  match order {
+    :say_left => game.answer(:left)
+    :say_right => game.answer(:right)
+    :pass => game.pass()
+    :pause => game.toggle_pause()
+  }
+}
 
 view Page() {
-  <main class="dark">
+  <main class="dark" on.keydown={press(event)}>
     <Seascape/>
+    match game.trip.phase {
+      :welcome => <cards.Welcome/>
+      :briefing(sea) => <cards.Briefing sea={sea}/>
+      :watch(stood) => {
+        <deck.TopBar title={stood.sea.title} done={stood.answered()} total={2 * sparks_each_way}/>
+        <deck.Question/>
+      }
+      :landfall => <h1>"Landfall"</h1>
+    }
   </main>
 }

@@ -1,11 +1,66 @@
-import test_tabs { css, open_tab, wait }
+import test_tabs { css, role, wait }
+import ./players { await_question, begin_first_watch, open_page, question, sparks_done }
 
 with test_tabs
 
-test "the pole star shines in a dark sky" {
-  tab = open_tab("/")
-  tab.resize(800, 1040)
-  wait(100ms)
-  expect tab.color_at(css("#seascape"), 400.0, 98.0).r > 240
-  expect tab.color_at(css("#seascape"), 440.0, 98.0).r < 20
+test "a spark can be answered by button or by key, and only once" {
+  tab = open_page()
+  begin_first_watch(tab)
+  tab.press("left")
+  expect tab.is_visible("Keep your eyes on the star.") and sparks_done(tab) == 0
+  await_question(tab)
+  tab.double_click("Left")
+  expect sparks_done(tab) == 1 and tab.texts(css(".said")) == ["Left"]
+  await_question(tab)
+  for key in ["right", "left"] { tab.press(key) }
+  expect sparks_done(tab) == 2 and tab.texts(css(".said")) == ["Right"]
+  expect tab.count(css(".pips span")) == 16
+}
+
+test "a key that's held down answers nothing" {
+  tab = open_page()
+  begin_first_watch(tab)
+  tab.key_down("left")
+  await_question(tab)
+  tab.key_repeat("left")
+  expect tab.is_visible(question) and sparks_done(tab) == 0
+}
+
+test "a missed spark doesn't count, and another comes" {
+  tab = open_page()
+  begin_first_watch(tab)
+  await_question(tab)
+  tab.click("Missed it")
+  expect not tab.is_visible(question)
+  await_question(tab)
+  tab.press("down")
+  expect not tab.is_visible(question) and sparks_done(tab) == 0
+}
+
+test "a pause drops the question, and keeps the answers until the player starts over" {
+  tab = open_page()
+  begin_first_watch(tab)
+  await_question(tab)
+  tab.press("left")
+  await_question(tab)
+  tab.press("escape")
+  wait(6s)
+  tab.press("left")
+  expect tab.is_visible("Paused.") and sparks_done(tab) == 1
+  tab.click("Resume")
+  await_question(tab)
+  tab.click("Pause")
+  tab.click("Start over")
+  begin_first_watch(tab)
+  expect sparks_done(tab) == 0
+}
+
+test "a picture that stutters gets no sparks, and the page says why" {
+  tab = open_page()
+  tab.set_frame_rate(5)
+  begin_first_watch(tab)
+  wait(15s)
+  expect tab.texts(role(:status)) == ["The picture stuttered. Waiting for a smooth pass."]
+  tab.set_frame_rate(30)
+  await_question(tab)
 }

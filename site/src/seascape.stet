@@ -1,28 +1,49 @@
 // The canvas that fills the window, and the loop that runs it.
 import browser
 import ./camera
+import ./game
+import ./paint/mood { Mood }
 import ./paint/scene
-import ./stage { Cue, Stage }
+import ./stage { Stage, widest_mark }
+import ./swing { Heading, Sea }
+import ./voyage { Voyage }
+
+var heading = Heading.rightward
 
 pub view Seascape() {
   <canvas
     id="seascape"
     role="img"
-    aria-label="A ship rolling at night"
+    aria-label="A ship at night, rolling {@heading.name}"
     on.mount={await run(element)}
   ></canvas>
 }
 
+// The frame that's painted is the one that the voyage is given, with no wait between the two.
 fn run(canvas: HTMLCanvasElement) {
   pen = canvas.get_context("2d") else return
-  var stage = Stage()
+  var stage = Stage(), mood = Mood {}
   loop {
     now = (await Window.next_frame()).round().to_int_clamped()
     if not stage.wants_frame(now) { continue }
-    frame = stage.advance(now, Cue { sea: :swell }, 0)
+    mark = Random.below(2 * widest_mark + 1) - widest_mark
+    frame = stage.advance(now, game.trip.cue(), mark)
+    mood.approach(mood_for(game.trip), F64(frame.step))
     (wide, high) = fit_to_window(canvas)
-    scene.paint(pen, camera.whole_ship(wide, high, 0.0), frame, 0.0)
+    scene.paint(pen, camera.whole_ship(wide, high, mood.eased_aside()), frame, mood.weather)
+    game.see(frame)
+    @heading = frame.swing.heading
   }
+}
+
+table weather_in(sea: Sea) -> F64 {
+  :swell  => 0.0
+  :breeze => 0.2
+  :gale   => 0.45
+}
+
+fn mood_for(trip: Voyage) -> Mood {
+  Mood { weather: weather_in(trip.sea()), aside: if trip.is_underway() { 0.0 } else { 1.0 } }
 }
 
 // Returns the canvas's size in pixels. A very dense screen gets fewer than it has, to keep the

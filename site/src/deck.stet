@@ -1,0 +1,66 @@
+// The controls that show while the player is watching the sky.
+import icons { Icon }
+import widgets/shortcuts { KeyCaps }
+import ./estimate { Side }
+import ./game
+
+// The title, the progress and the pause button, which keep out of the masthead's way.
+pub view TopBar(title: Str, done: Int, total: Int) {
+  <header class="top-bar">
+    <div>
+      <h1>{title}</h1>
+      <div
+        class="pips"
+        role="progressbar"
+        aria-label="Sparks"
+        aria-valuenow={done}
+        aria-valuemax={total}
+      >
+        for pip in 0..total { <span class.done={pip < done}></span> }
+      </div>
+    </div>
+    <button class="ghost" on.click={game.toggle_pause()}>
+      if game.trip.is_paused {
+        <Icon name={icons.play}/>"Resume"
+      } else {
+        <Icon name={icons.pause}/>"Pause"
+      }
+    </button>
+  </header>
+}
+
+pub view Question() {
+  live is_asking = game.trip.is_asking()
+
+  <section class="deck" class.asking={@is_asking}>
+    <p role="status">{prompt()}</p>
+    <SideButton side={:left}><Icon name={icons.arrow_left}/>"Left"</SideButton>
+    if game.trip.is_paused {
+      <button class="ghost" on.click={game.start_over()}>"Start over"</button>
+    } else {
+      <button class="ghost missed" aria-disabled={not @is_asking} on.click={game.pass()}>
+        "Missed it" <span class="wide-only" aria-hidden="true"><KeyCaps keys="down"/></span>
+      </button>
+    }
+    <SideButton side={:right}>"Right"<Icon name={icons.arrow_right}/></SideButton>
+  </section>
+}
+
+fn prompt() -> Str {
+  if game.trip.is_paused { return "Paused." }
+  if game.trip.is_asking() { return "Which side of the lamp was the spark?" }
+  if game.trip.has_stuttered { return "The picture stuttered. Waiting for a smooth pass." }
+  "Keep your eyes on the star."
+}
+
+// A button that was really disabled between sparks would lose the focus.
+view SideButton(side: Side, children: view()) {
+  <button
+    class="side"
+    class.said={game.just_said == side}
+    aria-disabled={not game.trip.is_asking()}
+    on.click={game.answer(side)}
+  >
+    children()
+  </button>
+}

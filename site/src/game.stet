@@ -1,0 +1,29 @@
+// The page's state. The rules are in voyage.stet.
+import ./estimate { Side }
+import ./stage { Frame }
+import ./voyage { Voyage }
+
+pub var trip = Voyage()
+
+// The answer that has just been given, which stays lit for a moment.
+pub var just_said: Side? = none
+
+pub fn see(frame: Frame) { @trip.see(frame) }
+pub fn proceed() { @trip.proceed() }
+pub fn pass() { @trip.pass() }
+pub fn toggle_pause() { @trip.toggle_pause() }
+pub fn start_over() { @trip = Voyage() }
+
+pub fn answer(said: Side) {
+  if not @trip.is_asking() { return }
+  @trip.answer(said)
+  acknowledge(said)
+}
+
+action acknowledge(said: Side) {
+  restart if running
+
+  @just_said = said
+  await sleep(300ms)
+  @just_said = none
+}

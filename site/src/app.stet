@@ -2,8 +2,12 @@ import widgets/shortcuts { Command }
 import ./cards
 import ./deck
 import ./game
+import ./paint/scene
 import ./seascape { Seascape }
 import ./watch { sparks_each_way }
+
+// The voyage only ever judges a frame that has been painted.
+claim before game.see(seen) { scene.paint(frame: seen) called }
 
 type Order = say_left | say_right | pass | pause
 

@@ -1,5 +1,8 @@
-import test_tabs { css, wait }
-import ./players { open_page }
+import test_tabs { BrowserTab, css, wait }
+import ./estimate { Answer }
+import ./players {
+  await_question, begin_first_watch, columns, is_lamp, is_spark, middle, open_page,
+}
 
 with test_tabs
 
@@ -9,4 +12,53 @@ test "the pole star shines in a dark sky" {
   wait(100ms)
   expect tab.color_at(css("#seascape"), 200.0, 49.0).r > 240
   expect tab.color_at(css("#seascape"), 220.0, 49.0).r < 20
+}
+
+// This looks for the spark's halo, which is too wide to fall between the pixels that are tried.
+fn shows_spark(tab: BrowserTab) -> Bool {
+  List.filled_by(8, i => 179 + 6 * i).any(x => tab.color_at(css("#seascape"), F64(x), 73.0).b > 80)
+}
+
+// Stops on the next frame that has a spark, and returns how many pixels it's right of the lamp.
+fn next_painted_gap(tab: BrowserTab) -> F64 {
+  for _ in 0..150 {
+    wait(60ms)
+    if not shows_spark(tab) { continue }
+    spark = columns(tab, css("#seascape"), 73.0, 165, 235, is_spark)
+    expect spark.size <= 14
+    return middle(spark) - middle(columns(tab, css("#seascape"), 80.0, 165, 235, is_lamp))
+  }
+
+  panic("no spark was painted")
+}
+
+test "a spark is painted at its offset from the lamp in the same frame, and for that frame only" {
+  set_time_limit(120s)
+  tab = open_page()
+  begin_first_watch(tab)
+  wait(1s)
+  var answers = Map<Text, List<Answer>>()
+  for _ in 0..3 {
+    gap = next_painted_gap(tab)
+    edit earlier = answers.get_or_insert(tab.name_of(css("#seascape")), [])
+    offset = estimate.next_offset(earlier)
+    expect gap.is_near(F64(offset) * 3.0 / 20.0, 1.0)
+    wait(70ms)
+    expect not shows_spark(tab)
+    await_question(tab)
+    tab.click("Left")
+    earlier.push(Answer { offset, said: :left })
+    wait(1s)
+  }
+}
+
+test "a pause on the frame that has a spark puts the spark out" {
+  set_time_limit(120s)
+  tab = open_page()
+  begin_first_watch(tab)
+  wait(1s)
+  _ = next_painted_gap(tab)
+  tab.press("escape")
+  wait(70ms)
+  expect not shows_spark(tab)
 }

@@ -4,6 +4,7 @@ import ./deck
 import ./game
 import ./paint/scene
 import ./seascape { Seascape }
+import ./storm { storm_sparks_each_way }
 import ./watch { sparks_each_way }
 
 // The voyage only ever judges a frame that has been painted.
@@ -42,7 +43,16 @@ view Page() {
         <deck.TopBar title={stood.sea.title} done={stood.answered()} total={2 * sparks_each_way}/>
         <deck.Question/>
       }
-      :landfall => <h1>"Landfall"</h1>
+      :storm_warning => <cards.StormWarning/>
+      :storm(raging) => {
+        <deck.TopBar
+          title="The storm"
+          done={raging.flashes.size}
+          total={2 * storm_sparks_each_way}
+        />
+        <deck.StormCaption/>
+      }
+      :landfall(_) => <h1>"Landfall"</h1>
     }
   </main>
 }

@@ -44,3 +44,16 @@ pub view Briefing(sea: Sea) {
     <small>"{2 * sparks_each_way} sparks, with the masthead passing at {sea.speed} m/s."</small>
   </Card>
 }
+
+pub view StormWarning() {
+  <Card kicker="No more questions" title="Here comes the storm">
+    <p>
+      "These sparks have been fitted to your eye. Look at the star as before, and see whether the "
+      "fire seems to sit on the masthead."
+    </p>
+    <footer>
+      <button class="primary" autofocus on.click={game.proceed()}>"Ride it out"</button>
+    </footer>
+    <small>"Afterward you’ll see the very same frames, frozen."</small>
+  </Card>
+}

@@ -36,7 +36,7 @@ pub view Question() {
     <p role="status">{prompt()}</p>
     <SideButton side={:left}><Icon name={icons.arrow_left}/>"Left"</SideButton>
     if game.trip.is_paused {
-      <button class="ghost" on.click={game.start_over()}>"Start over"</button>
+      <StartOver/>
     } else {
       <button class="ghost missed" aria-disabled={not @is_asking} on.click={game.pass()}>
         "Missed it" <span class="wide-only" aria-hidden="true"><KeyCaps keys="down"/></span>
@@ -44,6 +44,17 @@ pub view Question() {
     }
     <SideButton side={:right}>"Right"<Icon name={icons.arrow_right}/></SideButton>
   </section>
+}
+
+pub view StormCaption() {
+  <section class="deck">
+    <p role="status">{prompt()}</p>
+    if game.trip.is_paused { <StartOver/> }
+  </section>
+}
+
+view StartOver() {
+  <button class="ghost" on.click={game.start_over()}>"Start over"</button>
 }
 
 fn prompt() -> Str {

@@ -1,5 +1,7 @@
 // Steps that the page tests share.
 import test_tabs { BrowserTab, TestColor, becomes_true, css, open_tab, role }
+import ./estimate { Answer }
+import ./sailors { Eye }
 
 pub const question = "Which side of the lamp was the spark?"
 
@@ -38,4 +40,28 @@ pub fn columns(
 pub fn middle(found: [Int]) -> F64 {
   expect not found.is_empty()
   F64(found.sum()) / F64(found.size)
+}
+
+// Stands all three watches. The page doesn't say where a spark was, so this follows the search
+// that places them.
+pub fn stand_watches(tab: BrowserTab, eyes: [Eye; 3]) {
+  for eye in eyes {
+    tab.click("Take the watch")
+    var leftward = List<Answer>(), rightward = List<Answer>()
+    for _ in 0..16 {
+      await_question(tab)
+      is_leftward = tab.name_of(css("#seascape")).ends_with("leftward")
+      edit answers = if is_leftward { leftward } else { rightward }
+      offset = estimate.next_offset(answers)
+      said = eye.judge(if is_leftward { :leftward } else { :rightward }, offset)
+      answers.push(Answer { offset, said })
+      tab.press(said.name)
+    }
+
+    expect leftward.size == 8 and rightward.size == 8
+  }
+}
+
+pub fn await_landfall(tab: BrowserTab) {
+  expect becomes_true(40s, () => tab.count(css(".top-bar")) == 0)
 }

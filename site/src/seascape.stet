@@ -43,7 +43,8 @@ table weather_in(sea: Sea) -> F64 {
 }
 
 fn mood_for(trip: Voyage) -> Mood {
-  Mood { weather: weather_in(trip.sea()), aside: if trip.is_underway() { 0.0 } else { 1.0 } }
+  weather = if trip.phase is :storm_warning | :storm(_) { 1.0 } else { weather_in(trip.sea()) }
+  Mood { weather, aside: if trip.is_underway() { 0.0 } else { 1.0 } }
 }
 
 // Returns the canvas's size in pixels. A very dense screen gets fewer than it has, to keep the

@@ -2,10 +2,17 @@
 import ./estimate { Side }
 import ./lookout { Lookout, rest_ms, settle_ms }
 import ./stage { Aims, Cue, Frame }
+import ./storm { Kind, Storm }
 import ./swing { Sea }
 import ./watch { Watch }
 
-pub type Phase = welcome | briefing(Sea) | watch(Watch) | landfall
+pub type Phase =
+  | welcome
+  | briefing(Sea)
+  | watch(Watch)
+  | storm_warning
+  | storm(Storm)
+  | landfall(Storm)
 
 pub type Voyage {
   pub readonly phase: Phase = :welcome,
@@ -22,14 +29,16 @@ pub fn Voyage.new() -> Voyage { Voyage {} }
 
 pub fn Voyage.sea(self) -> Sea {
   match @phase {
-    :welcome | :landfall => :swell
+    :welcome | :landfall(_) => :swell
     :briefing(sea) => sea
     :watch(stood) => stood.sea
+    :storm_warning => :gale
+    :storm(raging) => raging.reading.sea
   }
 }
 
 // Whether the player should have their eyes on the sky, and not on something to read.
-pub fn Voyage.is_underway(self) -> Bool { @phase is :watch(_) }
+pub fn Voyage.is_underway(self) -> Bool { @phase is :watch(_) | :storm(_) }
 
 pub fn Voyage.is_asking(self) -> Bool { @lookout is :asking(_) }
 
@@ -44,10 +53,27 @@ pub fn Voyage.see(edit self, frame: Frame) {
   if @lookout.is_upset_by(frame) { @has_stuttered = true }
   @lookout = @lookout.after(frame, () => @aims())
   if @is_asking() { @has_stuttered = false }
+  @weather_storm()
+}
+
+// A storm keeps each spark in place of asking about it, and ends a moment after the last one.
+fn Voyage.weather_storm(edit self) {
+  if edit @phase is :storm(raging) and @lookout is :asking(flash) {
+    raging.record(flash)
+    @lookout = :resting(2 * rest_ms)
+  }
+
+  if @phase is :storm(raging) and raging.is_over() and @lookout is :watching(_) {
+    @enter(:landfall(raging))
+  }
 }
 
 fn Voyage.aims(self) -> Aims {
-  if @phase is :watch(stood) { stood.aims() } else { Aims {} }
+  match @phase {
+    :watch(stood) => stood.aims()
+    :storm(raging) => raging.aims()
+    else => Aims {}
+  }
 }
 
 // Goes on from a screen that has something to read.
@@ -55,8 +81,16 @@ pub fn Voyage.proceed(edit self) {
   match @phase {
     :welcome => @enter(:briefing(:swell))
     :briefing(sea) => @enter(:watch(Watch(sea)))
-    :watch(_) | :landfall => {}
+    :storm_warning => @raise_storm(:fitted)
+    :watch(_) | :storm(_) | :landfall(_) => {}
   }
+}
+
+// The storm has the last watch's sea, since that's the speed at which its offsets were found.
+pub fn Voyage.raise_storm(edit self, kind: Kind) {
+  if @phase is not :storm_warning | :landfall(_) { return }
+  reading = @finished.last()?.reading() else panic("a storm comes after the watches")
+  @enter(:storm(Storm(kind, reading)))
 }
 
 pub fn Voyage.answer(edit self, said: Side) {
@@ -80,7 +114,7 @@ fn Voyage.carry_on(edit self, take stood: Watch) {
   }
 
   @finished.push(stood)
-  @enter(if Sea.all.get(@finished.size) is some(sea) { :briefing(sea) } else { :landfall })
+  @enter(if Sea.all.get(@finished.size) is some(sea) { :briefing(sea) } else { :storm_warning })
 }
 
 // For a spark that wasn't seen. It doesn't count, and another takes its place.

@@ -99,6 +99,37 @@ test "a pause stops the ship and drops the question" {
   _ = ship.next_question()
 }
 
+fn Ship.ride_out(edit self, kind: Kind) -> Storm {
+  @drawn.clear()
+  @voyage.raise_storm(kind)
+  for _ in 0..2000 {
+    @tick()
+    expect not @voyage.is_asking()
+    if @voyage.phase is :landfall(past) { return past }
+  }
+
+  panic("the storm didn't end in forty seconds")
+}
+
+test "the storm's sparks look attached to the eye that was measured, and are kept as drawn" {
+  var ship = on_first_watch()
+  ship.stand_watches(Eye { lead: 70, bias: 25 })
+  past = ship.ride_out(:fitted)
+  expect past.flashes.size == 6 and past.flashes == ship.drawn
+  for flash in past.flashes {
+    looks_level = if flash.heading() == :leftward { -45 } else { 95 }
+    expect flash.sea() == :gale and (flash.offset() - looks_level).abs() <= 12
+  }
+
+  expect ship.ride_out(:level).flashes.map(flash => flash.gap) == [0, 0, 0, 0, 0, 0]
+}
+
+test "there's no storm before the watches are done" {
+  var ship = on_first_watch()
+  ship.voyage.raise_storm(:fitted)
+  expect ship.voyage.phase is :watch(_)
+}
+
 type Mishap = wait(u8) | question(Side) | press(Side) | pass | pause | proceed
 
 test "whatever happens on the way, the voyage can be finished" (mishaps: List<Mishap>) {

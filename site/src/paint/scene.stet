@@ -4,6 +4,7 @@ import browser
 import ../camera { Camera, Point, spark_radius }
 import ../stage { Frame }
 import ./brush { Pen, disc, glow, rgb }
+import ./rain
 import ./ship
 import ./sky
 import ./water
@@ -16,6 +17,7 @@ pub fn paint(pen: Pen, view: Camera, frame: Frame, weather: F64) {
   water.paint_behind_ship(pen, view, seconds, weather)
   ship.paint(pen, camera.roll(frame), seconds)
   water.paint_before_ship(pen, view, seconds, weather)
+  rain.paint(pen, view, seconds, weather)
   paint_lamp(pen, camera.lamp(frame))
   if camera.spark(frame) is some(at) { paint_spark(pen, at) }
 }

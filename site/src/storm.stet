@@ -1,0 +1,57 @@
+// The storm asks no questions. Its sparks are put where they should look attached to the mast.
+import ./stage { Aims, Flash }
+import ./swing { Heading }
+import ./watch { Reading, is_due }
+
+pub const storm_sparks_each_way = 3
+
+// A fitted storm uses the offsets that looked level. A level one has none, for comparison.
+pub type Kind = fitted | level
+
+pub type Storm {
+  pub readonly kind: Kind,
+  pub readonly reading: Reading,
+  pub readonly flashes: List<Flash> = [],
+}
+  claim count_heading(@flashes, :leftward) <= 3 and count_heading(@flashes, :rightward) <= 3
+  claim @flashes.size == count_heading(@flashes, :leftward) + count_heading(@flashes, :rightward)
+
+fn count_heading(flashes: [Flash], heading: Heading) -> Size {
+  flashes.count(flash => flash.heading() == heading)
+}
+
+pub fn Storm.new(kind: Kind, reading: Reading) -> Storm { Storm { kind, reading } }
+
+fn Storm.wants(self, heading: Heading) -> Bool {
+  done = count_heading(@flashes, heading)
+  is_due(done, count_heading(@flashes, heading.reversed()), storm_sparks_each_way)
+}
+
+pub fn Storm.aims(self) -> Aims {
+  claim if result.leftward is some(offset) {
+    offset == (if @kind == :fitted { @reading.leftward } else { 0 })
+  }
+
+  claim if result.rightward is some(offset) {
+    offset == (if @kind == :fitted { @reading.rightward } else { 0 })
+  }
+
+  claim (result.leftward is none and result.rightward is none) == @is_over()
+
+  used = if @kind == :fitted { @reading } else { Reading { ..@reading, leftward: 0, rightward: 0 } }
+  Aims {
+    leftward: if @wants(:leftward) { used.leftward } else { none },
+    rightward: if @wants(:rightward) { used.rightward } else { none },
+  }
+}
+
+pub fn Storm.record(edit self, flash: Flash) {
+  if @wants(flash.heading()) { @flashes.push(flash) }
+}
+
+pub fn Storm.is_over(self) -> Bool {
+  claim result
+    == (count_heading(@flashes, :leftward) == 3 and count_heading(@flashes, :rightward) == 3)
+
+  @flashes.size == 2 * storm_sparks_each_way
+}

@@ -144,3 +144,51 @@ button.primary:hover { background: #ffd697; }
 
   .deck .side { min-height: 4.5rem; }
 }
+
+/* A frozen frame, and the last screen. */
+
+.frozen {
+  margin: 0;
+  overflow: hidden;
+  border: 1px solid var(--line);
+  border-radius: var(--radius);
+  background: #0b1324;
+}
+
+.frozen canvas { display: block; width: 100%; }
+
+.frozen figcaption {
+  display: flex;
+  flex-wrap: wrap;
+  align-items: baseline;
+  justify-content: space-between;
+  gap: 0 0.75rem;
+  padding: 0.55rem 0.8rem;
+}
+
+.frozen strong { color: var(--spark); font-size: 1rem; }
+
+main:has(.landfall) {
+  min-height: 100dvh;
+  background: linear-gradient(#0c1830, var(--night) 50rem);
+}
+
+.landfall {
+  display: grid;
+  grid-template-columns: minmax(0, 1fr);
+  gap: 3.5rem;
+  max-width: 66rem;
+  margin: 0 auto;
+  padding: 2.5rem 1.25rem 4rem;
+  animation: appear 0.6s both;
+}
+
+.landfall section { display: grid; grid-template-columns: minmax(0, 1fr); gap: 1rem; }
+.landfall h1, .landfall h2 { margin-top: 0.3rem; font-size: clamp(1.8rem, 4vw, 2.8rem); line-height: 1.1; outline: none; }
+.landfall section > p { max-width: 44rem; font-size: 1.05rem; line-height: 1.55; }
+.landfall footer { display: flex; flex-wrap: wrap; gap: 0.75rem; }
+.frames { display: grid; grid-template-columns: repeat(3, minmax(0, 1fr)); gap: 0.9rem; }
+
+@media (max-width: 44rem) {
+  .frames { grid-template-columns: repeat(2, minmax(0, 1fr)); gap: 0.6rem; }
+}

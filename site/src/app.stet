@@ -2,6 +2,7 @@ import widgets/shortcuts { Command }
 import ./cards
 import ./deck
 import ./game
+import ./landfall { Landfall }
 import ./paint/scene
 import ./seascape { Seascape }
 import ./storm { storm_sparks_each_way }
@@ -35,7 +36,7 @@ fn press(event: KeyEvent) {
 
 view Page() {
   <main class="dark" on.keydown={press(event)}>
-    <Seascape/>
+    if game.trip.phase is not :landfall(_) { <Seascape/> }
     match game.trip.phase {
       :welcome => <cards.Welcome/>
       :briefing(sea) => <cards.Briefing sea={sea}/>
@@ -52,7 +53,7 @@ view Page() {
         />
         <deck.StormCaption/>
       }
-      :landfall(_) => <h1>"Landfall"</h1>
+      :landfall(past) => <Landfall past={past}/>
     }
   </main>
 }

@@ -1,6 +1,5 @@
 import test_tabs { css, role, wait }
 import ./players { await_question, begin_first_watch, open_page, question, sparks_done }
-import ./sailors { Eye }
 
 with test_tabs
 
@@ -64,14 +63,4 @@ test "a picture that stutters gets no sparks, and the page says why" {
   expect tab.texts(role(:status)) == ["The picture stuttered. Waiting for a smooth pass."]
   tab.set_frame_rate(30)
   await_question(tab)
-}
-
-test "three watches lead to a storm, which asks nothing and ends by itself" {
-  set_time_limit(240s)
-  tab = open_page()
-  tab.click("Come aboard")
-  players.stand_watches(tab, [Eye { lead: 60 }; 3])
-  tab.click("Ride it out")
-  expect tab.is_visible("The storm") and not tab.is_visible("Left")
-  players.await_landfall(tab)
 }

@@ -1,6 +1,6 @@
 // Where things are in the scene, and how the scene is fitted to a canvas. The scene is measured in
 // centimeters from where the masthead stands when the ship is upright, and y runs down.
-import ./stage { Frame }
+import ./stage { Flash, Frame }
 
 pub const mast_height = 720.0
 pub const horizon = 570.0
@@ -41,5 +41,19 @@ pub fn whole_ship(pixels_wide: F64, pixels_high: F64, aside: F64) -> Camera {
     width,
     height,
     scale,
+  }
+}
+
+// Shows the masthead and its spark on a canvas that's half as wide again as it's high.
+pub fn close_up(flash: Flash, pixels_wide: F64) -> Camera {
+  (width, height) = (240.0, 160.0)
+  masthead = lamp(flash.frame)
+  middle = masthead.x + F64(flash.gap) / 20.0
+  Camera {
+    left: middle - width / 2.0,
+    top: masthead.y - 85.0,
+    width,
+    height,
+    scale: pixels_wide / width,
   }
 }

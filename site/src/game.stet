@@ -1,6 +1,7 @@
 // The page's state. The rules are in voyage.stet.
 import ./estimate { Side }
 import ./stage { Frame }
+import ./storm { Kind }
 import ./voyage { Voyage }
 
 pub var trip = Voyage()
@@ -12,6 +13,7 @@ pub fn see(frame: Frame) { @trip.see(frame) }
 pub fn proceed() { @trip.proceed() }
 pub fn pass() { @trip.pass() }
 pub fn toggle_pause() { @trip.toggle_pause() }
+pub fn raise_storm(kind: Kind) { @trip.raise_storm(kind) }
 pub fn start_over() { @trip = Voyage() }
 
 pub fn answer(said: Side) {

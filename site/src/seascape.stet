@@ -8,6 +8,8 @@ import ./stage { Stage, widest_mark }
 import ./swing { Heading, Sea }
 import ./voyage { Voyage }
 
+// One stage lasts as long as the page, so that it knows of every spark.
+var stage = Stage()
 var heading = Heading.rightward
 
 pub view Seascape() {
@@ -22,12 +24,12 @@ pub view Seascape() {
 // The frame that's painted is the one that the voyage is given, with no wait between the two.
 fn run(canvas: HTMLCanvasElement) {
   pen = canvas.get_context("2d") else return
-  var stage = Stage(), mood = Mood {}
+  var mood = mood_for(game.trip)
   loop {
     now = (await Window.next_frame()).round().to_int_clamped()
-    if not stage.wants_frame(now) { continue }
+    if not @stage.wants_frame(now) { continue }
     mark = Random.below(2 * widest_mark + 1) - widest_mark
-    frame = stage.advance(now, game.trip.cue(), mark)
+    frame = @stage.advance(now, game.trip.cue(), mark)
     mood.approach(mood_for(game.trip), F64(frame.step))
     (wide, high) = fit_to_window(canvas)
     scene.paint(pen, camera.whole_ship(wide, high, mood.eased_aside()), frame, mood.weather)

@@ -9,9 +9,11 @@ import ./ship
 import ./sky
 import ./water
 
-pub fn paint(pen: Pen, view: Camera, frame: Frame, weather: F64) {
+// The scenery is spread over the view, and the canvas shows all of that unless there's a crop.
+pub fn paint(pen: Pen, view: Camera, frame: Frame, weather: F64, crop: Camera? = none) {
+  Camera { left, top, scale, .. } = (crop else view)
   seconds = F64(frame.clock) / 1000.0
-  pen.set_transform(view.scale, 0, 0, view.scale, -view.left * view.scale, -view.top * view.scale)
+  pen.set_transform(scale, 0, 0, scale, -left * scale, -top * scale)
   pen.line_cap = :round
   sky.paint(pen, view, seconds, weather)
   water.paint_behind_ship(pen, view, seconds, weather)

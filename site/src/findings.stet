@@ -1,0 +1,33 @@
+// What the three watches add up to.
+import ./estimate
+import ./watch { Reading, Watch }
+
+pub data Findings { lead_ms: Int, margin_ms: Int, bias_ms: Int, is_at_limit: Bool = false }
+
+pub type Verdict = ahead | behind | level | one_sided | mixed
+
+// A level this close to the widest offset may really be beyond it.
+const near_limit = 145
+
+pub fn readings(watches: [Watch]) -> List<Reading> { watches.filter_map(stood => stood.reading()) }
+
+pub fn of(watches: [Watch]) -> Findings? {
+  found = readings(watches)
+  if found.is_empty() { return none }
+  Findings {
+    lead_ms: found.sum(reading => reading.lead_ms()) / found.size,
+    margin_ms: estimate.margin(watches.flat_map(stood => [stood.leftward, stood.rightward])),
+    bias_ms: found.sum(reading => reading.bias_ms()) / found.size,
+    is_at_limit: found.any(it => max(it.leftward.abs(), it.rightward.abs()) >= near_limit),
+  }
+}
+
+pub fn Findings.verdict(self) -> Verdict {
+  // Nobody is told that their eye runs ahead or behind unless the lead is beyond its margin.
+  claim if result == :ahead { @lead_ms > @margin_ms }
+  claim if result == :behind { @lead_ms < -@margin_ms }
+
+  if @bias_ms.abs() >= 100 { return :one_sided }
+  if @margin_ms > 40 { return :mixed }
+  if @lead_ms > @margin_ms { :ahead } else if @lead_ms < -@margin_ms { :behind } else { :level }
+}

@@ -1,0 +1,40 @@
+// The last screen, which shows what really happened.
+import ./findings
+import ./frozen { FrozenFrame }
+import ./game
+import ./report { Report }
+import ./storm { Storm }
+import ./wording
+
+pub view Landfall(past: Storm) {
+  live found = findings.of(game.trip.finished)
+
+  <article class="landfall">
+    <FrozenStorm past={past}/>
+    if @found is some(found) { <Report watches={game.trip.finished} found={found}/> }
+    <footer><button class="primary" on.click={game.start_over()}>"Sail again"</button></footer>
+  </article>
+}
+
+view FrozenStorm(past: Storm) {
+  <section>
+    <hgroup>
+      <p class="kicker">"The storm, frozen"</p>
+      <h1 tabindex="-1" autofocus>{wording.storm_headline(past.flashes)}</h1>
+    </hgroup>
+    <p>
+      "These are the very frames that you just saw, from close up. "
+      match past.kind {
+        :fitted => "Each spark was put where your answers in the gale said that it would look attached."
+        :level => "Nothing was fitted to you this time. If a spark seemed to trail, that gap was your own."
+      }
+    </p>
+    <div class="frames">
+      for index, flash in past.flashes key index { <FrozenFrame flash={flash} weather={1.0}/> }
+    </div>
+    <footer>
+      <button on.click={game.raise_storm(:fitted)}>"Watch your storm again"</button>
+      <button on.click={game.raise_storm(:level)}>"Watch a storm with no gaps"</button>
+    </footer>
+  </section>
+}

@@ -1,0 +1,86 @@
+import test_tabs { BrowserTab, css, wait }
+import ./players { await_landfall, columns, is_lamp, is_spark, middle, open_page, stand_watches }
+import ./sailors { Eye }
+
+with test_tabs
+
+fn sail(eyes: [Eye; 3]) -> BrowserTab {
+  tab = open_page()
+  tab.click("Come aboard")
+  stand_watches(tab, eyes)
+  tab.click("Ride it out")
+  expect tab.is_visible("The storm") and not tab.is_visible("Left")
+  await_landfall(tab)
+  tab
+}
+
+// How many centimeters a frozen frame's spark is to the right of its lamp, going by its pixels.
+fn painted_gap(tab: BrowserTab, index: Int) -> F64 {
+  canvas = css(".frozen:nth-child({index + 1}) canvas")
+  width = tab.bounding_box(canvas).width
+  (scale, center) = (width / 240.0, (width / 2.0).to_int_clamped())
+  spark = middle(columns(tab, canvas, 70.0 * scale, center - 35, center + 35, is_spark))
+  lamp = middle(columns(tab, canvas, 85.0 * scale, center - 35, center + 35, is_lamp))
+  (spark - lamp) / scale
+}
+
+test "a voyage ends with the storm's frames, and each shows the gap that its caption gives" {
+  set_time_limit(300s)
+  tab = sail([Eye { lead: 30 }, Eye { lead: 50 }, Eye { lead: 80, bias: 20 }])
+  expect tab.texts(css("h1")) == ["Every spark was ahead of the mast"]
+  captions = tab.texts(css(".frozen strong"))
+
+  // In the gale this eye's levels are 100 ms rightward and 60 ms leftward. They're found to be 98
+  // and 59, and the masthead covers 0.7 cm in a millisecond.
+  expect captions.sorted()
+    == List<Text>.filled(3, "41 cm ahead") + List<Text>.filled(3, "69 cm ahead")
+  for index, detail in tab.texts(css(".frozen small")) {
+    is_leftward = captions[index] == "41 cm ahead"
+    expect detail
+      == (if is_leftward {
+        "Sweeping leftward, 59 ms apart"
+      } else {
+        "Sweeping rightward, 98 ms apart"
+      })
+
+    expect painted_gap(tab, index).is_near(if is_leftward { -41.3 } else { 68.6 }, 1.5)
+  }
+
+  tab.click("Watch a storm with no gaps")
+  await_landfall(tab)
+  expect tab.texts(css(".frozen strong")) == List.filled(6, "Level with the mast")
+  expect painted_gap(tab, 0).abs() <= 2.0
+  tab.click("Watch your storm again")
+  await_landfall(tab)
+  expect tab.texts(css(".frozen strong")).sorted() == captions.sorted()
+}
+
+test "the report gives each watch's lead, with the liking for one side kept apart" {
+  set_time_limit(300s)
+  tab = sail([Eye { lead: 30, bias: 20 }, Eye { lead: 50, bias: 20 }, Eye { lead: 80, bias: 20 }])
+  tab.resize(1280, 800)
+
+  // The true levels are 10 and 50, 30 and 70, and 60 and 100. Eight answers find each to within
+  // 12 ms, and the rest of each row follows by hand.
+  expect tab.texts(css(".report td")).chunks(6).map(row => row.join(" | ")) == [
+    "Long swell | 3 m/s | 21 ms | 55 ms | 38 ms | 11 cm",
+    "Stiff breeze | 5 m/s | 34 ms | 82 ms | 58 ms | 29 cm",
+    "Full gale | 7 m/s | 59 ms | 98 ms | 78 ms | 55 cm",
+  ]
+  expect tab.texts(css(".report h2")) == ["Your eye runs 58 ms ahead of the world"]
+  expect tab.has_text(css(".report"), "give or take 11 ms")
+  expect tab.has_text(css(".report"), "You leaned toward “left”, by 20 ms.")
+
+  tab.click("Sail again")
+  expect tab.is_visible("Come aboard")
+}
+
+test "someone who only ever says left is given no lead" {
+  set_time_limit(300s)
+  tab = sail([Eye { bias: 1000 }; 3])
+  expect tab.is_visible("Your answers were too one-sided to read")
+  expect tab.is_visible("Here is where the sparks really were")
+  expect tab.has_text(css(".report"), "You leaned toward “left”")
+  expect tab.count(css(".report td", text: "0 cm")) == 3
+  expect not tab.overflows_horizontally(css("html"))
+}

@@ -1,0 +1,68 @@
+// The sentences that say what was found.
+import ./findings { Findings }
+import ./stage { Flash }
+
+// Rounds to the nearest, and a half away from zero.
+pub fn centimeters(mm: Int) -> Int {
+  (mm + if mm < 0 { -5 } else { 5 }) / 10
+}
+
+pub fn gap_caption(flash: Flash) -> Text {
+  size = centimeters(flash.lead()).abs()
+  if flash.lead() == 0 { return "Level with the mast" }
+  if flash.lead() > 0 { "{size} cm ahead" } else { "{size} cm behind" }
+}
+
+pub fn gap_detail(flash: Flash) -> Text {
+  sweep = "Sweeping {flash.heading().name}"
+  if flash.gap == 0 { sweep } else { "{sweep}, {flash.offset().abs()} ms apart" }
+}
+
+pub fn storm_headline(flashes: [Flash]) -> Str {
+  if flashes.all(flash => flash.lead() > 0) { return "Every spark was ahead of the mast" }
+  if flashes.all(flash => flash.lead() < 0) { return "Every spark was behind the mast" }
+  if flashes.all(flash => flash.lead() == 0) { return "Every spark was level with the mast" }
+  "Here is where the sparks really were"
+}
+
+pub fn verdict_headline(found: Findings) -> Text {
+  match found.verdict() {
+    :ahead => "Your eye runs {found.lead_ms} ms ahead of the world"
+    :behind => "Your eye runs {-found.lead_ms} ms behind the world"
+    :level => "Your eye keeps pace with the world"
+    :one_sided => "Your answers were too one-sided to read"
+    :mixed => "Your answers were too mixed to read"
+  }
+}
+
+pub fn verdict_detail(found: Findings) -> Text {
+  margin = "give or take {found.margin_ms} ms"
+  limit = if found.is_at_limit {
+    " Some sparks were as far out as they go, so it may be more."
+  } else {
+    ""
+  }
+
+  match found.verdict() {
+    :ahead => "A spark looked level when it was where the mast would be {found.lead_ms} ms later, "
+      + "{margin}.{limit} This is the flash-lag effect: we tend to see a moving thing further along "
+      + "its path than a flash that was right beside it."
+    :behind =>
+      "A spark looked level when it was where the mast had been {-found.lead_ms} ms earlier, "
+        + "{margin}.{limit} That’s unusual, since for most people a flash seems to trail."
+    :level => "Your lead came to {found.lead_ms} ms, {margin}, which can’t be told from none. The "
+      + "effect tends to vanish if your eyes follow the mast, so try holding them on the star."
+    :one_sided => "Most sparks got the same answer, whichever way the mast was going. That shows a "
+      + "liking for one side, and the page won’t take it for a lead."
+    :mixed => "Even wide gaps got answers on both sides, so the figures below are rough. Try again "
+      + "in a darker room, and use “Missed it” for a spark that you didn’t see."
+  }
+}
+
+pub fn bias_note(found: Findings) -> Text {
+  if found.bias_ms.abs() <= found.margin_ms { return "You showed no clear liking." }
+
+  // Someone who needs a spark to be to the right before it looks level has been saying "left".
+  side = if found.bias_ms > 0 { "left" } else { "right" }
+  "You leaned toward “{side}”, by {found.bias_ms.abs()} ms."
+}

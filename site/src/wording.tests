@@ -1,0 +1,37 @@
+import ./sailors { first_flash }
+import ./stage { Aims, Cue }
+
+fn in_gale(aims: Aims) -> Flash { first_flash(Cue { sea: :gale, aims }) }
+
+expect [0, 4, 5, 427, -5, -424].map(centimeters) == [0, 0, 1, 43, -1, -42]
+
+test "ahead and behind go by the way that the mast was sweeping" {
+  ahead = in_gale(Aims { leftward: -61 })
+  behind = in_gale(Aims { rightward: -20 })
+  level = in_gale(Aims { rightward: 0 })
+  expect gap_caption(ahead) == "43 cm ahead"
+  expect gap_detail(ahead) == "Sweeping leftward, 61 ms apart"
+  expect gap_caption(behind) == "14 cm behind"
+  expect gap_caption(level) == "Level with the mast" and gap_detail(level) == "Sweeping rightward"
+
+  expect storm_headline([ahead, ahead]) == "Every spark was ahead of the mast"
+  expect storm_headline([behind, behind]) == "Every spark was behind the mast"
+  expect storm_headline([level, level]) == "Every spark was level with the mast"
+  expect storm_headline([ahead, level]) == "Here is where the sparks really were"
+}
+
+test "a verdict's words carry its figures" {
+  ahead = Findings { lead_ms: 62, margin_ms: 12, bias_ms: -20, is_at_limit: true }
+  expect verdict_headline(ahead) == "Your eye runs 62 ms ahead of the world"
+  expect verdict_detail(ahead).contains("62 ms later, give or take 12 ms. Some sparks")
+  expect bias_note(ahead) == "You leaned toward “right”, by 20 ms."
+
+  behind = Findings { lead_ms: -30, margin_ms: 12, bias_ms: 12 }
+  expect verdict_headline(behind) == "Your eye runs 30 ms behind the world"
+  expect verdict_detail(behind).contains("been 30 ms earlier, give or take 12 ms. That’s")
+  expect bias_note(behind) == "You showed no clear liking."
+
+  expect verdict_headline(Findings { ..ahead, lead_ms: 12 }) == "Your eye keeps pace with the world"
+  expect verdict_headline(Findings { ..ahead, margin_ms: 41 })
+    == "Your answers were too mixed to read"
+}

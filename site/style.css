@@ -15,8 +15,18 @@
 
 html, body { background: var(--night); }
 
+/* Stet's tables and buttons take their grays from these, which suit a night sky better. */
+main.dark {
+  --background: var(--night);
+  --secondary: #17243e;
+  --muted: #0b1324;
+  --accent: #1e2e4d;
+  --border: var(--line);
+  --muted-foreground: var(--faint-ink);
+}
+
 main { color: var(--ink); background: none; outline: none; }
-h1, h2 { font-weight: 400; }
+h1, h2 { font-family: var(--font-heading); font-weight: 400; }
 small { color: var(--faint-ink); }
 
 button.primary {
@@ -186,7 +196,8 @@ main:has(.landfall) {
 .landfall section { display: grid; grid-template-columns: minmax(0, 1fr); gap: 1rem; }
 .landfall h1, .landfall h2 { margin-top: 0.3rem; font-size: clamp(1.8rem, 4vw, 2.8rem); line-height: 1.1; outline: none; }
 .landfall section > p { max-width: 44rem; font-size: 1.05rem; line-height: 1.55; }
-.landfall footer { display: flex; flex-wrap: wrap; gap: 0.75rem; }
+.landfall footer { display: flex; flex-wrap: wrap; align-items: center; gap: 0.75rem; }
+#reading { scroll-margin-top: 2rem; }
 .frames { display: grid; grid-template-columns: repeat(3, minmax(0, 1fr)); gap: 0.9rem; }
 
 @media (max-width: 44rem) {

@@ -33,6 +33,7 @@ view FrozenStorm(past: Storm) {
       for index, flash in past.flashes key index { <FrozenFrame flash={flash} weather={1.0}/> }
     </div>
     <footer>
+      <button class="primary" on.click={Window.scroll_to("reading")}>"See your reading"</button>
       <button on.click={game.raise_storm(:fitted)}>"Watch your storm again"</button>
       <button on.click={game.raise_storm(:level)}>"Watch a storm with no gaps"</button>
     </footer>

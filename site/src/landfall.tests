@@ -55,10 +55,34 @@ test "a voyage ends with the storm's frames, and each shows the gap that its cap
   expect tab.texts(css(".frozen strong")).sorted() == captions.sorted()
 }
 
+// Reads the chart by its own ticks. In the gale a leftward spark looked ahead beyond 42 cm, a
+// rightward one beyond 70 cm, and the lead is 54.6 cm.
+fn check_gale_strip(tab: BrowserTab) {
+  mast = centers(tab, css(".ticks span", text: "Mast"))[0]
+  per_cm = (centers(tab, css(".ticks span", text: "40"))[0] - mast) / 40.0
+  strip = ".strip[aria-label^='Full gale']"
+  expect centers(tab, css("{strip} .mast"))[0].is_near(mast, 1.0)
+  expect ((centers(tab, css("{strip} .level"))[0] - mast) / per_cm).is_near(54.6, 0.3)
+  for (heading, level) in [("leftward", 42.0), ("rightward", 70.0)] {
+    ahead = centers(tab, css("{strip} .{heading}.ahead"))
+    behind = centers(tab, css("{strip} .{heading}:not(.ahead)"))
+    expect ahead.size + behind.size == 8 and not ahead.is_empty() and not behind.is_empty()
+    expect ahead.all(x => (x - mast) / per_cm > level - 0.3)
+    expect behind.all(x => (x - mast) / per_cm < level + 0.3)
+  }
+}
+
+fn centers(tab: BrowserTab, target: Str) -> List<F64> {
+  tab.bounding_boxes(target).map(box => box.x + box.width / 2.0)
+}
+
 test "the report gives each watch's lead, with the liking for one side kept apart" {
   set_time_limit(300s)
   tab = sail([Eye { lead: 30, bias: 20 }, Eye { lead: 50, bias: 20 }, Eye { lead: 80, bias: 20 }])
   tab.resize(1280, 800)
+  tab.click("See your reading")
+  wait(1s)
+  expect 0.0 <= tab.bounding_box(css(".report h2")).y < 200.0
 
   // The true levels are 10 and 50, 30 and 70, and 60 and 100. Eight answers find each to within
   // 12 ms, and the rest of each row follows by hand.
@@ -70,6 +94,7 @@ test "the report gives each watch's lead, with the liking for one side kept apar
   expect tab.texts(css(".report h2")) == ["Your eye runs 58 ms ahead of the world"]
   expect tab.has_text(css(".report"), "give or take 11 ms")
   expect tab.has_text(css(".report"), "You leaned toward “left”, by 20 ms.")
+  check_gale_strip(tab)
 
   tab.click("Sail again")
   expect tab.is_visible("Come aboard")

@@ -1,17 +1,19 @@
 // The measurement, in words and as a table.
 import fields
 import extra/data_table { column }
+import ./chart { Chart }
 import ./findings { Findings }
 import ./watch { Reading, Watch }
 import ./wording { centimeters }
 
 pub view Report(watches: List<Watch>, found: Findings) {
-  <section class="report">
+  <section class="report" id="reading">
     <hgroup>
       <p class="kicker">"Your reading"</p>
       <h2>{wording.verdict_headline(found)}</h2>
     </hgroup>
     <p>{wording.verdict_detail(found)}</p>
+    <Chart watches={watches}/>
     <ReadingsTable readings={findings.readings(watches)}/>
     <small>
       "Each figure is how far ahead of the mast a spark had to be to look level. A liking for one "

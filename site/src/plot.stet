@@ -1,0 +1,34 @@
+// Lays out every answer along one axis, which is how far ahead of the mast its spark was.
+import ./estimate { Answer }
+import ./swing { Heading }
+import ./watch { Watch }
+
+pub data Dot { heading: Heading, lead_mm: Int, looked_ahead: Bool }
+
+pub fn dots(stood: Watch) -> List<Dot> {
+  stood.leftward.map(answer => dot(answer, :leftward, stood.sea.speed))
+    + stood.rightward.map(answer => dot(answer, :rightward, stood.sea.speed))
+}
+
+fn dot(answer: Answer, heading: Heading, speed: Int) -> Dot {
+  Dot {
+    heading,
+    lead_mm: answer.offset * speed * heading.sign,
+    looked_ahead: (answer.said == :right) == (heading == :rightward),
+  }
+}
+
+// The ends are in ticks from the mast.
+pub data Axis { tick_mm: Int, first: Int, last: Int }
+
+// The axis always has the mast on it, with room on both sides.
+pub fn axis_for(leads_mm: [Int]) -> Axis {
+  low = min(-1, leads_mm.min() else 0)
+  high = max(1, leads_mm.max() else 0)
+  tick_mm = if high - low > 1200 { 400 } else { 200 }
+  Axis { tick_mm, first: low.floor_div(tick_mm), last: high.ceil_div(tick_mm) }
+}
+
+pub fn Axis.percent(self, lead_mm: Int) -> F64 {
+  100.0 * F64(lead_mm - @first * @tick_mm) / F64((@last - @first) * @tick_mm)
+}

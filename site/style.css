@@ -75,7 +75,11 @@ button.primary:hover { background: #ffd697; }
   line-height: 1.04;
 }
 
-.story > p { font-size: clamp(0.95rem, 2.4vh, 1.12rem); line-height: 1.55; }
+.story:has(.frozen) h1 { font-size: clamp(1.5rem, min(3.2vw, 7vh), 2.6rem); }
+.story .frozen { width: min(100%, 26rem, 58vh); }
+.story ol { display: grid; gap: 0.5em; margin: 0; padding-left: 1.4em; }
+.story li::marker { color: var(--lamp); }
+.story > p, .story li { font-size: clamp(0.95rem, 2.4vh, 1.12rem); line-height: 1.55; }
 .story footer { display: flex; flex-wrap: wrap; align-items: center; gap: 0.75rem; }
 
 @media (max-aspect-ratio: 1/1) {
@@ -89,7 +93,7 @@ button.primary:hover { background: #ffd697; }
   }
 
   .story h1 { font-size: clamp(1.9rem, 7vw, 3.4rem); }
-  .story > p { font-size: 1rem; }
+  .story > p, .story li { font-size: 1rem; }
 }
 
 @keyframes appear { from { opacity: 0; } }

@@ -4,6 +4,7 @@ import ./deck
 import ./game
 import ./landfall { Landfall }
 import ./paint/scene
+import ./practice
 import ./seascape { Seascape }
 import ./storm { storm_sparks_each_way }
 import ./watch { sparks_each_way }
@@ -39,6 +40,12 @@ view Page() {
     if game.trip.phase is not :landfall(_) { <Seascape/> }
     match game.trip.phase {
       :welcome => <cards.Welcome/>
+      :instructions => <cards.Instructions/>
+      :practice(round) => {
+        <deck.TopBar title="Practice" done={round} total={practice.rounds.size}/>
+        <deck.Question/>
+      }
+      :lesson(taught) => <cards.Feedback taught={taught}/>
       :briefing(sea) => <cards.Briefing sea={sea}/>
       :watch(stood) => {
         <deck.TopBar title={stood.sea.title} done={stood.answered()} total={2 * sparks_each_way}/>

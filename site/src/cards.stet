@@ -1,5 +1,7 @@
 // What there is to read before and between the watches.
+import ./frozen { FrozenFrame }
 import ./game
+import ./practice { Lesson }
 import ./swing { Sea }
 import ./watch { sparks_each_way }
 
@@ -28,8 +30,44 @@ pub view Welcome() {
   </Card>
 }
 
+pub view Instructions() {
+  <Card kicker="Your orders" title="Watch the star">
+    <ol>
+      <li>"Hold your eyes on the bright star, and let the mast sweep by beneath it."</li>
+      <li>"A blue spark will flash once, near the amber lamp on the masthead."</li>
+      <li>"Say whether it was left or right of the lamp, with the buttons or the arrow keys."</li>
+    </ol>
+    <footer>
+      <button class="primary" autofocus on.click={game.proceed()}>"Try a few"</button>
+      <SkipPractice/>
+    </footer>
+  </Card>
+}
+
+pub view Feedback(taught: Lesson) {
+  live is_last = taught.next_round() is none
+  live verdict = if taught.said == taught.truth() { "Yes" } else { "No" }
+
+  <Card
+    kicker="Practice {taught.round + 1} of {practice.rounds.size}"
+    title="{@verdict}, it was on the {taught.truth().name}"
+  >
+    <FrozenFrame flash={taught.flash} weather={0.0}/>
+    <footer>
+      <button class="primary" autofocus on.click={game.proceed()}>
+        if @is_last { "Finish practice" } else { "Next spark" }
+      </button>
+      if not @is_last { <SkipPractice/> }
+    </footer>
+  </Card>
+}
+
+view SkipPractice() {
+  <button class="ghost" on.click={game.skip_practice()}>"Skip practice"</button>
+}
+
 table advice(sea: Sea) -> Str {
-  :swell  => "Keep your eyes on the bright star, and say which side of the lamp each spark is on."
+  :swell  => "From here on your answers count, and you won’t see the truth until the end."
   :breeze => "The wind is getting up. Let the mast go by, and don’t follow it with your eyes."
   :gale   => "This is the last watch, and the fastest. Go by how it looks, not by what you work out."
 }

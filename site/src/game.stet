@@ -11,6 +11,7 @@ pub var just_said: Side? = none
 
 pub fn see(frame: Frame) { @trip.see(frame) }
 pub fn proceed() { @trip.proceed() }
+pub fn skip_practice() { @trip.skip_practice() }
 pub fn pass() { @trip.pass() }
 pub fn toggle_pause() { @trip.toggle_pause() }
 pub fn raise_storm(kind: Kind) { @trip.raise_storm(kind) }

@@ -6,7 +6,6 @@ with test_tabs
 
 fn sail(eyes: [Eye; 3]) -> BrowserTab {
   tab = open_page()
-  tab.click("Come aboard")
   stand_watches(tab, eyes)
   tab.click("Ride it out")
   expect tab.is_visible("The storm") and not tab.is_visible("Left")

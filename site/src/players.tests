@@ -13,8 +13,13 @@ pub fn open_page() -> BrowserTab {
   tab
 }
 
-pub fn begin_first_watch(tab: BrowserTab) {
+pub fn skip_to_watches(tab: BrowserTab) {
   tab.click("Come aboard")
+  tab.click("Skip practice")
+}
+
+pub fn begin_first_watch(tab: BrowserTab) {
+  skip_to_watches(tab)
   tab.click("Take the watch")
 }
 
@@ -45,6 +50,7 @@ pub fn middle(found: [Int]) -> F64 {
 // Stands all three watches. The page doesn't say where a spark was, so this follows the search
 // that places them.
 pub fn stand_watches(tab: BrowserTab, eyes: [Eye; 3]) {
+  skip_to_watches(tab)
   for eye in eyes {
     tab.click("Take the watch")
     var leftward = List<Answer>(), rightward = List<Answer>()

@@ -1,13 +1,17 @@
 // The whole visit, from the first screen to the last.
 import ./estimate { Side }
 import ./lookout { Lookout, rest_ms, settle_ms }
-import ./stage { Aims, Cue, Frame }
+import ./practice { Lesson, Round }
+import ./stage { Aims, Cue, Flash, Frame }
 import ./storm { Kind, Storm }
 import ./swing { Sea }
 import ./watch { Watch }
 
 pub type Phase =
   | welcome
+  | instructions
+  | practice(Round)
+  | lesson(Lesson)
   | briefing(Sea)
   | watch(Watch)
   | storm_warning
@@ -29,7 +33,7 @@ pub fn Voyage.new() -> Voyage { Voyage {} }
 
 pub fn Voyage.sea(self) -> Sea {
   match @phase {
-    :welcome | :landfall(_) => :swell
+    :welcome | :instructions | :practice(_) | :lesson(_) | :landfall(_) => :swell
     :briefing(sea) => sea
     :watch(stood) => stood.sea
     :storm_warning => :gale
@@ -38,7 +42,7 @@ pub fn Voyage.sea(self) -> Sea {
 }
 
 // Whether the player should have their eyes on the sky, and not on something to read.
-pub fn Voyage.is_underway(self) -> Bool { @phase is :watch(_) | :storm(_) }
+pub fn Voyage.is_underway(self) -> Bool { @phase is :practice(_) | :watch(_) | :storm(_) }
 
 pub fn Voyage.is_asking(self) -> Bool { @lookout is :asking(_) }
 
@@ -70,6 +74,7 @@ fn Voyage.weather_storm(edit self) {
 
 fn Voyage.aims(self) -> Aims {
   match @phase {
+    :practice(round) => practice.rounds[round]
     :watch(stood) => stood.aims()
     :storm(raging) => raging.aims()
     else => Aims {}
@@ -79,11 +84,18 @@ fn Voyage.aims(self) -> Aims {
 // Goes on from a screen that has something to read.
 pub fn Voyage.proceed(edit self) {
   match @phase {
-    :welcome => @enter(:briefing(:swell))
+    :welcome => @enter(:instructions)
+    :instructions => @enter(:practice(0))
+    :lesson(taught) =>
+      @enter(if taught.next_round() is some(round) { :practice(round) } else { :briefing(:swell) })
     :briefing(sea) => @enter(:watch(Watch(sea)))
     :storm_warning => @raise_storm(:fitted)
-    :watch(_) | :storm(_) | :landfall(_) => {}
+    :practice(_) | :watch(_) | :storm(_) | :landfall(_) => {}
   }
+}
+
+pub fn Voyage.skip_practice(edit self) {
+  if @phase is :instructions | :lesson(_) { @enter(:briefing(:swell)) }
 }
 
 // The storm has the last watch's sea, since that's the speed at which its offsets were found.
@@ -100,14 +112,15 @@ pub fn Voyage.answer(edit self, said: Side) {
 
   :asking(flash) = @lookout else return
   @lookout = :resting(rest_ms)
-  if @phase is :watch(stood) {
-    var updated = stood
-    updated.record(flash, said)
-    @carry_on(updated)
+  match @phase {
+    :practice(round) => @enter(:lesson(Lesson { round, flash, said }))
+    :watch(stood) => @count_answer(stood, flash, said)
+    else => {}
   }
 }
 
-fn Voyage.carry_on(edit self, take stood: Watch) {
+fn Voyage.count_answer(edit self, take stood: Watch, flash: Flash, said: Side) {
+  stood.record(flash, said)
   if stood.reading() is none {
     @phase = :watch(stood)
     return

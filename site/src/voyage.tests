@@ -39,7 +39,9 @@ fn Ship.answered(self) -> Int {
 
 fn on_first_watch() -> Ship {
   var ship = Ship {}
-  for _ in 0..2 { ship.voyage.proceed() }
+  ship.voyage.proceed()
+  ship.voyage.skip_practice()
+  ship.voyage.proceed()
   ship
 }
 

@@ -4,7 +4,7 @@ import ./camera
 import ./game
 import ./paint/mood { Mood }
 import ./paint/scene
-import ./stage { Stage, widest_mark }
+import ./stage { Cue, Stage, widest_mark }
 import ./swing { Heading, Sea }
 import ./voyage { Voyage }
 
@@ -29,13 +29,21 @@ fn run(canvas: HTMLCanvasElement) {
     now = (await Window.next_frame()).round().to_int_clamped()
     if not @stage.wants_frame(now) { continue }
     mark = Random.below(2 * widest_mark + 1) - widest_mark
-    frame = @stage.advance(now, game.trip.cue(), mark)
+    cue = cue_for(game.trip)
+    frame = @stage.advance(now, cue, mark)
+    if cue.is_still { mood = mood_for(game.trip) }
     mood.approach(mood_for(game.trip), F64(frame.step))
     (wide, high) = fit_to_window(canvas)
     scene.paint(pen, camera.whole_ship(wide, high, mood.eased_aside()), frame, mood.weather)
     game.see(frame)
     @heading = frame.swing.heading
   }
+}
+
+// For someone who has asked for less motion, the ship only rolls when there are sparks to see.
+fn cue_for(trip: Voyage) -> Cue {
+  is_resting = not trip.is_underway() and Window.matches_media("(prefers-reduced-motion: reduce)")
+  if is_resting { Cue { sea: trip.sea(), is_still: true } } else { trip.cue() }
 }
 
 table weather_in(sea: Sea) -> F64 {

@@ -62,3 +62,14 @@ test "a pause on the frame that has a spark puts the spark out" {
   wait(70ms)
   expect not shows_spark(tab)
 }
+
+test "with reduced motion the ship stands still until a watch begins" {
+  tab = open_page()
+  tab.set_reduced_motion(true)
+  wait(300ms)
+  lamp = columns(tab, css("#seascape"), 80.0, 150, 250, is_lamp)
+  wait(700ms)
+  expect not lamp.is_empty() and columns(tab, css("#seascape"), 80.0, 150, 250, is_lamp) == lamp
+  begin_first_watch(tab)
+  await_question(tab)
+}

@@ -1,3 +1,4 @@
+import widgets/dialog
 import widgets/shortcuts { Command }
 import ./cards
 import ./deck
@@ -62,5 +63,6 @@ view Page() {
       }
       :landfall(past) => <Landfall past={past}/>
     }
+    <dialog.ConfirmDialog/>
   </main>
 }

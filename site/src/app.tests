@@ -51,6 +51,10 @@ test "a pause drops the question, and keeps the answers until the player starts 
   await_question(tab)
   tab.click("Pause")
   tab.click("Start over")
+  tab.press("escape")
+  expect tab.is_visible("Paused.") and sparks_done(tab) == 1
+  tab.click("Start over")
+  tab.click("Abandon ship")
   begin_first_watch(tab)
   expect sparks_done(tab) == 0
 }

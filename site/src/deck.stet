@@ -1,5 +1,6 @@
 // The controls that show while the player is watching the sky.
 import icons { Icon }
+import widgets/dialog
 import widgets/shortcuts { KeyCaps }
 import ./estimate { Side }
 import ./game
@@ -54,7 +55,16 @@ pub view StormCaption() {
 }
 
 view StartOver() {
-  <button class="ghost" on.click={game.start_over()}>"Start over"</button>
+  <button class="ghost" on.click={ask_to_start_over()}>"Start over"</button>
+}
+
+action ask_to_start_over() {
+  skip if running
+
+  detail = "This voyage’s answers will be lost."
+  if await dialog.confirm("Start over?", detail: detail, accept: "Abandon ship", is_destructive: true) {
+    game.start_over()
+  }
 }
 
 fn prompt() -> Str {

@@ -198,9 +198,12 @@ main:has(.landfall) {
 }
 
 .landfall section { display: grid; grid-template-columns: minmax(0, 1fr); gap: 1rem; }
-.landfall h1, .landfall h2 { margin-top: 0.3rem; font-size: clamp(1.8rem, 4vw, 2.8rem); line-height: 1.1; outline: none; }
+.landfall hgroup :is(h1, h2) { margin-top: 0.3rem; font-size: clamp(1.8rem, 4vw, 2.8rem); line-height: 1.1; outline: none; }
 .landfall section > p { max-width: 44rem; font-size: 1.05rem; line-height: 1.55; }
 .landfall footer { display: flex; flex-wrap: wrap; align-items: center; gap: 0.75rem; }
+.history h2 { font-family: inherit; }
+.history ul { display: flex; flex-wrap: wrap; gap: 0.6rem; margin: 0; padding: 0; }
+.history li { display: grid; margin: 0; padding: 0.6rem 1rem; border: 1px solid var(--line); border-radius: var(--radius); }
 #reading { scroll-margin-top: 2rem; }
 .frames { display: grid; grid-template-columns: repeat(3, minmax(0, 1fr)); gap: 0.9rem; }
 

@@ -1,6 +1,7 @@
 // What there is to read before and between the watches.
 import ./frozen { FrozenFrame }
 import ./game
+import ./history { LastVoyage }
 import ./practice { Lesson }
 import ./swing { Sea }
 import ./watch { sparks_each_way }
@@ -27,6 +28,7 @@ pub view Welcome() {
     <small>
       "It takes about four minutes. The ship rolls, and one small spark flashes at a time."
     </small>
+    <LastVoyage/>
   </Card>
 }
 

@@ -62,7 +62,12 @@ action ask_to_start_over() {
   skip if running
 
   detail = "This voyage’s answers will be lost."
-  if await dialog.confirm("Start over?", detail: detail, accept: "Abandon ship", is_destructive: true) {
+  if await dialog.confirm(
+    "Start over?",
+    detail: detail,
+    accept: "Abandon ship",
+    is_destructive: true,
+  ) {
     game.start_over()
   }
 }

@@ -1,10 +1,14 @@
 // The page's state. The rules are in voyage.stet.
+import storage
 import ./estimate { Side }
+import ./findings
+import ./logbook { Logbook }
 import ./stage { Frame }
 import ./storm { Kind }
 import ./voyage { Voyage }
 
 pub var trip = Voyage()
+pub live log = storage.slot("logbook", Logbook {})
 
 // The answer that has just been given, which stays lit for a moment.
 pub var just_said: Side? = none
@@ -21,6 +25,13 @@ pub fn answer(said: Side) {
   if not @trip.is_asking() { return }
   @trip.answer(said)
   acknowledge(said)
+  if @trip.phase is :storm_warning { write_log() }
+}
+
+fn write_log() {
+  found = findings.of(@trip.finished) else return
+  now = Clock.now()
+  @log.change(book => book.record(found, now))
 }
 
 action acknowledge(said: Side) {

@@ -2,6 +2,7 @@
 import ./findings
 import ./frozen { FrozenFrame }
 import ./game
+import ./history { History }
 import ./report { Report }
 import ./storm { Storm }
 import ./wording
@@ -12,6 +13,7 @@ pub view Landfall(past: Storm) {
   <article class="landfall">
     <FrozenStorm past={past}/>
     if @found is some(found) { <Report watches={game.trip.finished} found={found}/> }
+    <History/>
     <footer><button class="primary" on.click={game.start_over()}>"Sail again"</button></footer>
   </article>
 }

@@ -4,8 +4,11 @@ import ./sailors { Eye }
 
 with test_tabs
 
+const earlier_log = `{"entries":[{"at":"2027-02-27T09:00:00Z","lead_ms":41,"margin_ms":15}]}`
+
 fn sail(eyes: [Eye; 3]) -> BrowserTab {
   tab = open_page()
+  tab.store(:local, "logbook", earlier_log)
   stand_watches(tab, eyes)
   tab.click("Ride it out")
   expect tab.is_visible("The storm") and not tab.is_visible("Left")
@@ -52,6 +55,9 @@ test "a voyage ends with the storm's frames, and each shows the gap that its cap
   tab.click("Watch your storm again")
   await_landfall(tab)
   expect tab.texts(css(".frozen strong")).sorted() == captions.sorted()
+
+  // Three storms have made one entry in the log. The watches' leads are 31, 57 and 78 ms.
+  expect tab.texts(css(".history strong")) == ["55 ± 11 ms", "41 ± 15 ms"]
 }
 
 // Reads the chart by its own ticks. In the gale a leftward spark looked ahead beyond 42 cm, a
@@ -97,6 +103,8 @@ test "the report gives each watch's lead, with the liking for one side kept apar
 
   tab.click("Sail again")
   expect tab.is_visible("Come aboard")
+  tab.reload()
+  expect tab.is_visible("The last voyage here found a lead of 58 ms.")
 }
 
 test "someone who only ever says left is given no lead" {
@@ -106,5 +114,6 @@ test "someone who only ever says left is given no lead" {
   expect tab.is_visible("Here is where the sparks really were")
   expect tab.has_text(css(".report"), "You leaned toward “left”")
   expect tab.count(css(".report td", text: "0 cm")) == 3
+  expect tab.stored(:local, "logbook") == earlier_log
   expect not tab.overflows_horizontally(css("html"))
 }

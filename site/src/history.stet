@@ -1,0 +1,27 @@
+// The log, for comparing one voyage or one friend with another.
+import widgets/relative_time { RelativeTime }
+import ./game
+
+pub view History() {
+  live entries = game.log.value.entries
+
+  if @entries.size > 1 {
+    <section class="history">
+      <h2 class="kicker">"Voyages in this browser"</h2>
+      <ul>
+        for index, entry in @entries key index {
+          <li>
+            <strong>"{entry.lead_ms} ± {entry.margin_ms} ms"</strong>
+            <small><RelativeTime at={entry.at} is_past={true}/></small>
+          </li>
+        }
+      </ul>
+    </section>
+  }
+}
+
+pub view LastVoyage() {
+  if game.log.value.entries.first() is some(entry) {
+    <small class="last-voyage">"The last voyage here found a lead of {entry.lead_ms} ms."</small>
+  }
+}

@@ -1,0 +1,19 @@
+// The leads that earlier voyages found, which are kept in the browser.
+import json { Json }
+import ./findings { Findings }
+
+const entries_kept = 10
+
+pub data Entry { at: Moment, lead_ms: Int, margin_ms: Int }
+pub Entry is Json
+
+// The newest entry is first.
+pub data Logbook { entries: List<Entry> = [] }
+pub Logbook is Json
+
+// A voyage whose answers couldn't be read has no lead to write down.
+pub fn Logbook.record(edit self, found: Findings, now: Moment) {
+  if found.verdict() is :one_sided | :mixed { return }
+  @entries.insert(0, Entry { at: now, lead_ms: found.lead_ms, margin_ms: found.margin_ms })
+  @entries.truncate(entries_kept)
+}

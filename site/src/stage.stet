@@ -32,6 +32,7 @@ pub type Frame {
   // The frame before this one stayed on the screen for too long.
   pub readonly is_late: Bool,
 }
+  claim if @spark is some(spark) { (spark - @swing.masthead()) % @swing.sea.speed == 0 }
 
 pub fn Frame.masthead(self) -> Int { @swing.masthead() }
 
@@ -48,7 +49,13 @@ pub fn Frame.flash(self) -> Flash? {
 
 pub fn Flash.sea(self) -> Sea { @frame.swing.sea }
 pub fn Flash.heading(self) -> Heading { @frame.swing.heading }
-pub fn Flash.offset(self) -> Int { @gap / @sea().speed }
+
+// The gap in milliseconds of the masthead's travel. Nothing is lost to rounding.
+pub fn Flash.offset(self) -> Int {
+  claim @frame.spark == some(@frame.masthead() + result * @frame.swing.sea.speed)
+
+  @gap / @sea().speed
+}
 
 // How many millimeters the spark was in front of the masthead, which is negative if it was behind.
 pub fn Flash.lead(self) -> Int { @gap * @heading().sign }

@@ -18,6 +18,8 @@ html, body { background: var(--night); }
 /* Stet's tables and buttons take their grays from these, which suit a night sky better. */
 main.dark {
   --background: var(--night);
+  --card: var(--night);
+  --popover: #0f1a30;
   --secondary: #17243e;
   --muted: #0b1324;
   --accent: #1e2e4d;
@@ -180,6 +182,7 @@ button.primary:hover { background: #ffd697; }
   padding: 0.55rem 0.8rem;
 }
 
+.frozen small { text-wrap: balance; }
 .frozen strong { color: var(--spark); font-size: 1rem; }
 
 main:has(.landfall) {
@@ -204,6 +207,7 @@ main:has(.landfall) {
 .history h2 { font-family: inherit; }
 .history ul { display: flex; flex-wrap: wrap; gap: 0.6rem; margin: 0; padding: 0; }
 .history li { display: grid; margin: 0; padding: 0.6rem 1rem; border: 1px solid var(--line); border-radius: var(--radius); }
+.report tr { --row-background: transparent; }
 #reading { scroll-margin-top: 2rem; }
 .frames { display: grid; grid-template-columns: repeat(3, minmax(0, 1fr)); gap: 0.9rem; }
 

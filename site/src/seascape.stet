@@ -57,13 +57,16 @@ fn mood_for(trip: Voyage) -> Mood {
   Mood { weather, aside: if trip.is_underway() { 0.0 } else { 1.0 } }
 }
 
+const most_pixels = 2200
+
 // Returns the canvas's size in pixels. A very dense screen gets fewer than it has, to keep the
 // frames coming on time.
 fn fit_to_window(canvas: HTMLCanvasElement) -> (F64, F64) {
   (window_wide, window_high) = Window.size()
-  density = min(window.device_pixel_ratio, 2600.0 / F64(max(1, max(window_wide, window_high))))
-  wide = (F64(window_wide) * density).round().to_int_clamped(1, 2600)
-  high = (F64(window_high) * density).round().to_int_clamped(1, 2600)
+  density =
+    min(window.device_pixel_ratio, F64(most_pixels) / F64(max(1, max(window_wide, window_high))))
+  wide = (F64(window_wide) * density).round().to_int_clamped(1, most_pixels)
+  high = (F64(window_high) * density).round().to_int_clamped(1, most_pixels)
   if canvas.width != wide { canvas.width = wide }
   if canvas.height != high { canvas.height = high }
   (F64(wide), F64(high))

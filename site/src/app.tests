@@ -68,3 +68,22 @@ test "a picture that stutters gets no sparks, and the page says why" {
   tab.set_frame_rate(30)
   await_question(tab)
 }
+
+test "no spark is spent while the tab is hidden" {
+  tab = open_page()
+  begin_first_watch(tab)
+  tab.hide()
+  wait(60s)
+  tab.show()
+  expect not tab.is_visible(question)
+  await_question(tab)
+  tab.press("right")
+  expect sparks_done(tab) == 1
+}
+
+test "the page survives someone who presses things at random" {
+  set_time_limit(120s)
+  tab = open_page()
+  begin_first_watch(tab)
+  tab.run_random_steps(40)
+}

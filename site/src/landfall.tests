@@ -26,6 +26,23 @@ fn painted_gap(tab: BrowserTab, index: Int) -> F64 {
   (spark - lamp) / scale
 }
 
+// The ruler spans the gap, the arrow points the way that the mast was going, and the topmast is
+// under the lamp. Places are in centimeters from the frame's corner.
+fn check_marks(tab: BrowserTab, index: Int, gap: F64, sign: F64) {
+  canvas = css(".frozen:nth-child({index + 1}) canvas")
+  lamp = 120.0 - gap / 2.0
+  expect is_lit(tab, canvas, 120.0 + 0.4 * gap, 41.0)
+    and is_lit(tab, canvas, 120.0 - 0.4 * gap, 41.0)
+  expect is_lit(tab, canvas, lamp + sign * 32.0, 127.0)
+  expect not is_lit(tab, canvas, lamp - sign * 32.0, 127.0)
+  expect [-3.0, -1.0, 1.0, 3.0].any(lean => is_lit(tab, canvas, lamp + lean, 103.0))
+}
+
+fn is_lit(tab: BrowserTab, canvas: Str, x: F64, y: F64) -> Bool {
+  scale = tab.bounding_box(canvas).width / 240.0
+  tab.color_at(canvas, x * scale, y * scale).r > 140
+}
+
 test "a voyage ends with the storm's frames, and each shows the gap that its caption gives" {
   set_time_limit(300s)
   tab = sail([Eye { lead: 30 }, Eye { lead: 50 }, Eye { lead: 80, bias: 20 }])
@@ -45,7 +62,9 @@ test "a voyage ends with the storm's frames, and each shows the gap that its cap
         "Sweeping rightward, 98 ms apart"
       })
 
-    expect painted_gap(tab, index).is_near(if is_leftward { -41.3 } else { 68.6 }, 1.5)
+    gap = if is_leftward { -41.3 } else { 68.6 }
+    expect painted_gap(tab, index).is_near(gap, 1.5)
+    check_marks(tab, index, gap, gap.sign())
   }
 
   tab.click("Watch a storm with no gaps")

@@ -51,7 +51,10 @@ pub fn middle(found: [Int]) -> F64 {
 // that places them.
 pub fn stand_watches(tab: BrowserTab, eyes: [Eye; 3]) {
   skip_to_watches(tab)
-  for eye in eyes {
+  for index, eye in eyes {
+    speed = [3, 5, 7][index]
+    expect tab.is_visible("Watch {index + 1} of 3")
+    expect tab.is_visible("16 sparks, with the masthead passing at {speed} m/s.")
     tab.click("Take the watch")
     var leftward = List<Answer>(), rightward = List<Answer>()
     for _ in 0..16 {

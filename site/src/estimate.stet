@@ -39,7 +39,7 @@ pub fn margin(series: [List<Answer>]) -> Int {
     var weight = 1.0
     for each_fit in fits { weight *= each_fit.evidence }
     total += weight
-    variance += weight * fits.sum(each_fit => each_fit.variance)
+    variance += weight * fits.sum(each_fit => each_fit.squared_error())
   }
 
   (2.0 * (variance / total).sqrt() / F64(series.size)).ceil().to_int_clamped(0, 2 * widest_offset)
@@ -47,6 +47,14 @@ pub fn margin(series: [List<Answer>]) -> Int {
 
 // What some answers say about the level. The evidence is how well this blur explains them.
 data Fit { mean: F64, variance: F64, evidence: F64 }
+
+// The prior and the widest offset both pull a level toward zero, and more so the further out and
+// the less sure it is. That pull doesn't show in the variance, or average out between searches. At
+// this level it counts for as much as the variance does, which was found by simulating whole
+// voyages.
+const level_of_equal_pull = 70.0
+
+fn Fit.squared_error(self) -> F64 { @variance * (1.0 + (@mean / level_of_equal_pull).powi(2)) }
 
 fn fit(answers: [Answer], blur: F64) -> Fit {
   var evidence = 0.0, sum = 0.0, sum_of_squares = 0.0

@@ -19,6 +19,7 @@ test "each kind of eye gets its verdict" {
 
 test "a lead that's beyond the widest offset is marked" {
   expect findings_for(Eye { lead: 300 }).is_at_limit
+  expect findings_for(Eye { lead: 300 }).verdict() == :ahead
   expect not findings_for(Eye { lead: 100 }).is_at_limit
 }
 
@@ -46,4 +47,59 @@ test "at most one guesser in ten is told that they have a lead" {
   }
 
   expect misled <= 10
+}
+
+// An eye's lead in each of the three seas, and what stays the same from one to the next.
+data Sailor { leads: [Int; 3], blur: F64, bias: Int = 0 }
+
+const voyage_count = 500
+
+fn Sailor.sail(self, seed: Int) -> Findings {
+  var rng = random.new(seed), watches = List<Watch>()
+  for index, sea in Sea.all {
+    eye = Eye { lead: @leads[index], bias: @bias }
+    var stood = Watch(sea)
+    while stood.reading() is none {
+      flash = first_flash(Cue { sea, aims: stood.aims() })
+      stood.record(flash, eye.judge_blurred(flash, @blur, edit rng))
+    }
+
+    watches.push(stood)
+  }
+
+  of(watches) else panic("the watches are over")
+}
+
+fn Sailor.voyages(self) -> List<Findings> { List.filled_by(voyage_count, seed => @sail(seed)) }
+
+test "the margin holds the true lead in nine whole voyages out of ten" {
+  set_time_limit(120s)
+  sailor = each(
+    Sailor { leads: [10; 3], blur: 8.0 },
+    Sailor { leads: [60; 3], blur: 18.0 },
+    Sailor { leads: [80; 3], blur: 50.0 },
+    Sailor { leads: [130; 3], blur: 25.0 },
+    Sailor { leads: [130; 3], blur: 35.0 },
+    Sailor { leads: [-100; 3], blur: 35.0 },
+    Sailor { leads: [30, 70, 110], blur: 25.0, bias: -20 },
+  )
+
+  truth = sailor.leads.sum() / 3
+  held = sailor.voyages().count(found => (found.lead_ms - truth).abs() <= found.margin_ms)
+  expect 10 * held >= 9 * voyage_count
+}
+
+// A margin that was wide enough for anything would pass the test above.
+test "an ordinary eye is told of its lead in nine voyages out of ten" {
+  set_time_limit(120s)
+  voyages = Sailor { leads: [60; 3], blur: 18.0 }.voyages()
+  expect 10 * voyages.count(found => found.verdict() == :ahead) >= 9 * voyage_count
+  expect voyages.sum(found => found.margin_ms) <= 27 * voyage_count
+}
+
+test "a blurred eye with a liking for one side is given a lead in at most one voyage in twenty" {
+  set_time_limit(120s)
+  (bias, blur) = each((60, 25.0), (-40, 50.0))
+  voyages = Sailor { leads: [0; 3], blur, bias }.voyages()
+  expect 20 * voyages.count(found => found.verdict() is :ahead | :behind) <= voyage_count
 }

@@ -76,7 +76,7 @@ test "a voyage ends with the storm's frames, and each shows the gap that its cap
   expect tab.texts(css(".frozen strong")).sorted() == captions.sorted()
 
   // Three storms have made one entry in the log. The watches' leads are 31, 57 and 78 ms.
-  expect tab.texts(css(".history strong")) == ["55 ± 11 ms", "41 ± 15 ms"]
+  expect tab.texts(css(".history strong")) == ["55 ± 14 ms", "41 ± 15 ms"]
 }
 
 // Reads the chart by its own ticks. In the gale a leftward spark looked ahead beyond 42 cm, a
@@ -116,7 +116,7 @@ test "the report gives each watch's lead, with the liking for one side kept apar
     "Full gale | 7 m/s | 59 ms | 98 ms | 78 ms | 55 cm",
   ]
   expect tab.texts(css(".report h2")) == ["Your eye runs 58 ms ahead of the world"]
-  expect tab.has_text(css(".report"), "give or take 11 ms")
+  expect tab.has_text(css(".report"), "give or take 14 ms")
   expect tab.has_text(css(".report"), "You leaned toward “left”, by 20 ms.")
   check_gale_strip(tab)
 

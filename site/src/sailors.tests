@@ -1,4 +1,5 @@
 // Made-up players, for other tests to use.
+import random
 import ./estimate { Side }
 import ./stage { Cue, Flash, Stage }
 import ./swing { Heading, Sea }
@@ -10,6 +11,14 @@ pub data Eye { lead: Int = 0, bias: Int = 0 }
 
 pub fn Eye.judge(self, heading: Heading, offset: Int) -> Side {
   if offset > heading.sign * @lead + @bias { :right } else { :left }
+}
+
+// A blurred eye gets a spark that's `blur` milliseconds from its level right about three times in
+// four, and presses the wrong button once in fifty.
+pub fn Eye.judge_blurred(self, flash: Flash, blur: F64, edit rng: random.Rng) -> Side {
+  beyond = F64(flash.offset() - flash.heading().sign * @lead - @bias)
+  looks_right = rng.chance(1.0 / (1.0 + (-beyond / blur).exp()))
+  if looks_right != rng.chance(0.02) { :right } else { :left }
 }
 
 pub fn first_flash(cue: Cue) -> Flash {

@@ -48,6 +48,15 @@ test "left and right are treated alike" (sparks: [(Offset, Bool); 8]) {
   expect level(mirrored) == -level(answers)
 }
 
+test "calling a spark left in place of right never moves the level left" (
+  sparks: [(Offset, Side); 7],
+  offset: Offset,
+) {
+  others = sparks.map(((at, said)) => Answer { offset: at, said })
+  expect level(others + [Answer { offset, said: :left }])
+    >= level(others + [Answer { offset, said: :right }])
+}
+
 // Six series from an eye with this blur, whose level is 50. Returns the error in the mean level,
 // and the margin that's given for it.
 fn simulate_eye(seed: Int, blur: F64) -> (Int, Int) {

@@ -12,6 +12,18 @@ const near_limit = 145
 pub fn readings(watches: [Watch]) -> List<Reading> { watches.filter_map(stood => stood.reading()) }
 
 pub fn of(watches: [Watch]) -> Findings? {
+  // The three watches of a voyage count equally, and the lead is their mean to the millisecond.
+  claim if watches is [first, second, third]
+      and first.reading() is some(a)
+      and second.reading() is some(b)
+      and third.reading() is some(c) {
+    result is some(whole)
+      and (3 * whole.lead_ms - (a.lead_ms() + b.lead_ms() + c.lead_ms())).abs() < 3
+      and (3 * whole.bias_ms - (a.bias_ms() + b.bias_ms() + c.bias_ms())).abs() < 3
+  }
+
+  claim if result is some(whole) { whole.margin_ms >= 0 }
+
   found = readings(watches)
   if found.is_empty() { return none }
   Findings {
@@ -26,6 +38,10 @@ pub fn Findings.verdict(self) -> Verdict {
   // Nobody is told that their eye runs ahead or behind unless the lead is beyond its margin.
   claim if result == :ahead { @lead_ms > @margin_ms }
   claim if result == :behind { @lead_ms < -@margin_ms }
+  claim if result == :level { @lead_ms.abs() <= @margin_ms }
+
+  // Answers go unread just when they're very lopsided or very unsure.
+  claim (result is :one_sided | :mixed) == (@bias_ms.abs() >= 100 or @margin_ms > 40)
 
   if @bias_ms.abs() >= 100 { return :one_sided }
   if @margin_ms > 40 { return :mixed }

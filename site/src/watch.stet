@@ -81,16 +81,31 @@ pub fn Watch.reading(self) -> Reading? {
   // There's a reading just when both directions have had all their sparks.
   claim (result is not none) == (@leftward.size == 8 and @rightward.size == 8)
 
+  // Each direction's figure is the level of its own answers.
+  claim if result is some(reading) {
+    reading.sea == @sea
+      and reading.leftward == estimate.level(@leftward)
+      and reading.rightward == estimate.level(@rightward)
+  }
+
   if @answered() < 2 * sparks_each_way { return none }
   Reading { sea: @sea, leftward: estimate.level(@leftward), rightward: estimate.level(@rightward) }
 }
 
 // How far in front of the mast a spark has to be to look level. That part of the two offsets
 // changes sign with the direction, and a liking for one side doesn't.
-pub fn Reading.lead_ms(self) -> Int { (@rightward - @leftward) / 2 }
+pub fn Reading.lead_ms(self) -> Int {
+  claim (2 * result - (@rightward - @leftward)).abs() <= 1
+
+  (@rightward - @leftward) / 2
+}
 
 // How far to the right a spark has to be to look level, whichever way the mast is going.
-pub fn Reading.bias_ms(self) -> Int { (@rightward + @leftward) / 2 }
+pub fn Reading.bias_ms(self) -> Int {
+  claim (2 * result - (@rightward + @leftward)).abs() <= 1
+
+  (@rightward + @leftward) / 2
+}
 
 pub fn Reading.lead_mm(self) -> Int { @lead_ms() * @sea.speed }
 

@@ -1,6 +1,7 @@
 // The log, for comparing one voyage or one friend with another.
 import widgets/relative_time { RelativeTime }
 import ./game
+import ./wording
 
 pub view History() {
   live entries = game.log.value.entries
@@ -22,6 +23,6 @@ pub view History() {
 
 pub view LastVoyage() {
   if game.log.value.entries.first() is some(entry) {
-    <small class="last-voyage">"The last voyage here found a lead of {entry.lead_ms} ms."</small>
+    <small class="last-voyage">{wording.last_entry(entry)}</small>
   }
 }

@@ -123,7 +123,7 @@ test "the report gives each watch's lead, with the liking for one side kept apar
   tab.click("Sail again")
   expect tab.is_visible("Come aboard")
   tab.reload()
-  expect tab.is_visible("The last voyage here found a lead of 58 ms.")
+  expect tab.is_visible("The last voyage in the log found a lead of 58 ms.")
 }
 
 test "someone who only ever says left is given no lead" {

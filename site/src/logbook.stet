@@ -13,6 +13,14 @@ pub Logbook is Json
 
 // A voyage whose answers couldn't be read has no lead to write down.
 pub fn Logbook.record(edit self, found: Findings, now: Moment) {
+  spec entry = Entry { at: now, lead_ms: found.lead_ms, margin_ms: found.margin_ms }
+  spec earlier = old @entries
+  claim if found.verdict() is :one_sided | :mixed {
+    @entries == earlier
+  } else {
+    @entries == [entry] + earlier[..min(earlier.size, 9)]
+  }
+
   if found.verdict() is :one_sided | :mixed { return }
   @entries.insert(0, Entry { at: now, lead_ms: found.lead_ms, margin_ms: found.margin_ms })
   @entries.truncate(entries_kept)

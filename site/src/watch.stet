@@ -116,7 +116,7 @@ pub proof fn bias_is_not_lead(plain: Reading, biased: Reading, bias: Int) {
 }
 
 // Whether sparks at the same offset always got the same answer, whichever way the mast was going.
-spec fn ignores_heading(leftward: [Answer], rightward: [Answer]) -> Bool {
+pub spec fn ignores_heading(leftward: [Answer], rightward: [Answer]) -> Bool {
   every one in leftward {
     every other in rightward { one.offset != other.offset or one.said == other.said }
   }

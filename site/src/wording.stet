@@ -1,5 +1,6 @@
 // The sentences that say what was found.
 import ./findings { Findings }
+import ./logbook { Entry }
 import ./stage { Flash }
 
 // Rounds to the nearest, and a half away from zero.
@@ -26,6 +27,14 @@ pub fn storm_headline(flashes: [Flash]) -> Str {
 }
 
 pub fn verdict_headline(found: Findings) -> Text {
+  claim if found.verdict() == :ahead {
+    result == "Your eye runs {found.lead_ms} ms ahead of the world"
+  }
+
+  claim if found.verdict() == :behind {
+    result == "Your eye runs {-found.lead_ms} ms behind the world"
+  }
+
   match found.verdict() {
     :ahead => "Your eye runs {found.lead_ms} ms ahead of the world"
     :behind => "Your eye runs {-found.lead_ms} ms behind the world"
@@ -57,6 +66,15 @@ pub fn verdict_detail(found: Findings) -> Text {
     :mixed => "Even wide gaps got answers on both sides, so the figures below are rough. Try again "
       + "in a darker room, and use “Missed it” for a spark that you didn’t see."
   }
+}
+
+// The log's newest entry. It has no room for a margin, so a lead that's within one gets no figure.
+pub fn last_entry(entry: Entry) -> Text {
+  if entry.lead_ms.abs() <= entry.margin_ms {
+    return "The last voyage in the log found no clear lead."
+  }
+
+  "The last voyage in the log found a lead of {entry.lead_ms} ms."
 }
 
 pub fn bias_note(found: Findings) -> Text {

@@ -35,3 +35,18 @@ test "a verdict's words carry its figures" {
   expect verdict_headline(Findings { ..ahead, margin_ms: 41 })
     == "Your answers were too mixed to read"
 }
+
+test "the first screen gives no figure for a lead that's within its margin" {
+  lines = [13, 12, -12, -13].map(lead_ms => last_entry(Entry {
+    at: Moment.epoch(),
+    lead_ms,
+    margin_ms: 12,
+  }))
+
+  expect lines == [
+    "The last voyage in the log found a lead of 13 ms.",
+    "The last voyage in the log found no clear lead.",
+    "The last voyage in the log found no clear lead.",
+    "The last voyage in the log found a lead of -13 ms.",
+  ]
+}

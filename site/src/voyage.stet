@@ -28,6 +28,27 @@ pub type Voyage {
 }
   // Every watch that counts has had as many leftward sweeps as rightward ones.
   claim every stood in @finished { stood.leftward.size == 8 and stood.rightward.size == 8 }
+  // The watches are stood once each, from the swell to the gale.
+  claim every i in 0..@finished.size { Int(@finished[i].sea) == i }
+  claim comes_after(@phase, @finished)
+
+// Whether a phase has its place after these watches. A storm is made from the gale's reading.
+spec fn comes_after(phase: Phase, finished: [Watch]) -> Bool {
+  match phase {
+    :welcome | :instructions | :practice(_) | :lesson(_) => finished.is_empty()
+    :briefing(sea) => Int(sea) == finished.size
+    :watch(stood) => Int(stood.sea) == finished.size and stood.answered() < 16
+    :storm_warning => finished.size == 3
+    :storm(raging) => is_from_gale(raging, finished)
+    :landfall(past) => is_from_gale(past, finished) and past.is_over()
+  }
+}
+
+spec fn is_from_gale(raging: Storm, finished: [Watch]) -> Bool {
+  finished.size == 3
+    and raging.reading.sea == :gale
+    and finished[2].reading() == some(raging.reading)
+}
 
 pub fn Voyage.new() -> Voyage { Voyage {} }
 
@@ -100,6 +121,10 @@ pub fn Voyage.skip_practice(edit self) {
 
 // The storm has the last watch's sea, since that's the speed at which its offsets were found.
 pub fn Voyage.raise_storm(edit self, kind: Kind) {
+  claim if old @phase is :storm_warning | :landfall(_) {
+    @phase is :storm(raging) and raging.kind == kind and raging.flashes.is_empty()
+  }
+
   if @phase is not :storm_warning | :landfall(_) { return }
   reading = @finished.last()?.reading() else panic("a storm comes after the watches")
   @enter(:storm(Storm(kind, reading)))
@@ -120,14 +145,22 @@ pub fn Voyage.answer(edit self, said: Side) {
 }
 
 fn Voyage.count_answer(edit self, take stood: Watch, flash: Flash, said: Side) {
+  proved require comes_after(:watch(stood), @finished)
+
   stood.record(flash, said)
   if stood.reading() is none {
     @phase = :watch(stood)
     return
   }
 
-  @finished.push(stood)
-  @enter(if Sea.all.get(@finished.size) is some(sea) { :briefing(sea) } else { :storm_warning })
+  finished = @finished + [stood]
+  phase: Phase = if Sea.all.get(finished.size) is some(sea) {
+    :briefing(sea)
+  } else {
+    :storm_warning
+  }
+
+  self = Voyage { phase, finished }
 }
 
 // For a spark that wasn't seen. It doesn't count, and another takes its place.
@@ -141,9 +174,9 @@ pub fn Voyage.toggle_pause(edit self) {
   @lookout = :resting(settle_ms)
 }
 
+// Only the finished watches are carried from one phase to the next.
 fn Voyage.enter(edit self, take phase: Phase) {
-  @phase = phase
-  @lookout = :resting(settle_ms)
-  @is_paused = false
-  @has_stuttered = false
+  proved require comes_after(phase, @finished)
+
+  self = Voyage { phase, finished: @finished }
 }

@@ -60,6 +60,17 @@ pub fn Flash.offset(self) -> Int {
 // How many millimeters the spark was in front of the masthead, which is negative if it was behind.
 pub fn Flash.lead(self) -> Int { @gap * @heading().sign }
 
+// Whether a spark is in the cue's sea, at the offset that the cue has for its direction.
+pub fn Cue.asks_for(self, flash: Flash) -> Bool {
+  flash.sea() == @sea
+    and @aims.for_heading(flash.heading()) is some(offset)
+    and offset == flash.offset()
+}
+
+pub fn Frame.follows(self, cue: Cue) -> Bool {
+  if @flash() is some(flash) { cue.asks_for(flash) } else { true }
+}
+
 pub type Stage {
   swing: Swing = Swing(),
   mark: Mark = 0,
@@ -89,7 +100,13 @@ pub fn Stage.advance(edit self, now: Int, cue: Cue, next_mark: Mark) -> Frame {
       and spark - result.masthead() == offset * cue.sea.speed
   }
 
-  // The mast is then moving at the sea's full speed.
+  claim result.follows(cue)
+
+  // A frame is late just when the one before it stayed for over 80 ms, and then it has no spark.
+  claim result.is_late == (now - old @last_frame_at > 80) and @last_frame_at == now
+  claim if result.is_late { result.spark is none }
+
+  // When there's a spark, the mast is moving at the sea's full speed.
   claim if result.spark is not none { result.swing.is_steady() and not cue.is_still }
 
   waited = now - @last_frame_at

@@ -1,10 +1,10 @@
 // The whole visit, from the first screen to the last.
-import ./estimate { Side }
+import ./estimate { Answer, Side }
 import ./lookout { Lookout, rest_ms, settle_ms }
 import ./practice { Lesson, Round }
 import ./stage { Aims, Cue, Flash, Frame }
 import ./storm { Kind, Storm }
-import ./swing { Sea }
+import ./swing { Heading, Sea }
 import ./watch { Watch }
 
 pub type Phase =
@@ -31,6 +31,14 @@ pub type Voyage {
   // The watches are stood once each, from the swell to the gale.
   claim every i in 0..@finished.size { Int(@finished[i].sea) == i }
   claim comes_after(@phase, @finished)
+  // No spark is awaited or held during a pause, or while there's something to read.
+  claim if @is_paused or not @is_underway() { @lookout is :resting(_) }
+  // A spark that's awaited or held is one that this phase wants, so its answer won't be refused.
+  claim if @lookout is :watching(aims) { aims == @aims() }
+  claim if @lookout.flash() is some(flash) { Cue { sea: @sea(), aims: @aims() }.asks_for(flash) }
+  // Only a press changes the record, and only a frame brings a spark or a question.
+  claim every method except [answer, count_answer] { has_same_answers(self, old self) }
+  claim every method except [see] { @lookout is :resting(_) or identical(@lookout, old @lookout) }
 
 // Whether a phase has its place after these watches. A storm is made from the gale's reading.
 spec fn comes_after(phase: Phase, finished: [Watch]) -> Bool {
@@ -48,6 +56,22 @@ spec fn is_from_gale(raging: Storm, finished: [Watch]) -> Bool {
   finished.size == 3
     and raging.reading.sea == :gale
     and finished[2].reading() == some(raging.reading)
+}
+
+// The record: the answers that count so far, for one sea and direction.
+spec fn Voyage.answers(self, sea: Sea, heading: Heading) -> [Answer] {
+  if Int(sea) < @finished.size { return answers_in(@finished[Int(sea)], heading) }
+  if @phase is :watch(stood) and stood.sea == sea { answers_in(stood, heading) } else { [] }
+}
+
+spec fn answers_in(stood: Watch, heading: Heading) -> [Answer] {
+  if heading == :leftward { stood.leftward } else { stood.rightward }
+}
+
+spec fn has_same_answers(after: Voyage, before: Voyage) -> Bool {
+  every sea: Sea {
+    every heading: Heading { after.answers(sea, heading) == before.answers(sea, heading) }
+  }
 }
 
 pub fn Voyage.new() -> Voyage { Voyage {} }
@@ -74,6 +98,26 @@ pub fn Voyage.cue(self) -> Cue {
 
 // Takes in a frame that has been drawn.
 pub fn Voyage.see(edit self, frame: Frame) {
+  // This is checked on every frame, since a proof can't tell that painting runs no handler.
+  require frame.follows(@cue())
+
+  // Each spark becomes the one that's judged, so that's always the last that was shown.
+  claim if frame.flash() is some(flash) { identical(@lookout, :glimpsed(flash)) }
+  claim if frame.spark is none and @lookout.flash() is some(flash) {
+    identical(some(flash), old @lookout.flash())
+  }
+
+  // A spark is asked about once 200 ms have gone by, and is dropped if a frame is late before then.
+  claim if old @lookout is :glimpsed(flash) {
+    if frame.is_late {
+      @lookout.flash() is none
+    } else if @phase is :practice(_) | :watch(_) {
+      @is_asking() == (frame.clock - flash.frame.clock >= 200)
+    }
+  }
+
+  claim if @is_asking() { old @lookout.flash() is not none }
+
   if @is_paused or not @is_underway() { return }
   if @lookout.is_upset_by(frame) { @has_stuttered = true }
   @lookout = @lookout.after(frame, () => @aims())
@@ -134,6 +178,24 @@ pub fn Voyage.answer(edit self, said: Side) {
   // Pressing a button early, or twice, does nothing.
   claim if not old @is_asking() { identical(self, old self) }
   claim not @is_asking()
+  claim if old @is_asking() { @lookout.flash() is none }
+
+  // In a watch, the side that's pressed is added once, with the spark's own sea, direction and
+  // offset. Nothing else in the record changes, and in practice nothing does.
+  claim if old @phase is :watch(_) and old @lookout is :asking(flash) {
+    every sea: Sea {
+      every heading: Heading {
+        if sea == flash.sea() and heading == flash.heading() {
+          @answers(sea, heading)
+            == old @answers(sea, heading) + [Answer { offset: flash.offset(), said }]
+        } else {
+          @answers(sea, heading) == old @answers(sea, heading)
+        }
+      }
+    }
+  } else {
+    has_same_answers(self, old self)
+  }
 
   :asking(flash) = @lookout else return
   @lookout = :resting(rest_ms)
@@ -145,7 +207,7 @@ pub fn Voyage.answer(edit self, said: Side) {
 }
 
 fn Voyage.count_answer(edit self, take stood: Watch, flash: Flash, said: Side) {
-  proved require comes_after(:watch(stood), @finished)
+  proved require identical(@phase, :watch(stood)) and @lookout is :resting(_)
 
   stood.record(flash, said)
   if stood.reading() is none {
@@ -165,18 +227,23 @@ fn Voyage.count_answer(edit self, take stood: Watch, flash: Flash, said: Side) {
 
 // For a spark that wasn't seen. It doesn't count, and another takes its place.
 pub fn Voyage.pass(edit self) {
+  claim if old @is_asking() { @lookout.flash() is none }
+
   if @is_asking() { @lookout = :resting(rest_ms) }
 }
 
 // A question doesn't outlast a pause, since its spark will have been forgotten.
 pub fn Voyage.toggle_pause(edit self) {
+  claim @is_paused != old @is_paused and @lookout.flash() is none
+
   @is_paused = not @is_paused
   @lookout = :resting(settle_ms)
 }
 
 // Only the finished watches are carried from one phase to the next.
 fn Voyage.enter(edit self, take phase: Phase) {
-  proved require comes_after(phase, @finished)
+  proved require comes_after(phase, @finished) and @phase is not :watch(_)
+  proved require if phase is :watch(stood) { stood.answered() == 0 }
 
   self = Voyage { phase, finished: @finished }
 }

@@ -1,6 +1,6 @@
 // A watch is the set of sparks that are judged in one sea.
 import ./estimate { Answer, Side }
-import ./stage { Aims, Flash, Offset }
+import ./stage { Aims, Cue, Flash, Offset }
 import ./swing { Heading, Sea }
 
 pub const sparks_each_way = 8
@@ -46,11 +46,7 @@ pub fn Watch.aims(self) -> Aims {
   }
 }
 
-fn Watch.asked_for(self, flash: Flash) -> Bool {
-  flash.sea() == @sea
-    and @aims().for_heading(flash.heading()) is some(offset)
-    and offset == flash.offset()
-}
+fn Watch.asked_for(self, flash: Flash) -> Bool { Cue { sea: @sea, aims: @aims() }.asks_for(flash) }
 
 // The answer is kept with the offset that the spark had in its frame.
 pub fn Watch.record(edit self, flash: Flash, said: Side) {

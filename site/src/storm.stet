@@ -1,5 +1,5 @@
 // The storm asks no questions. Its sparks are put where they should look attached to the mast.
-import ./stage { Aims, Flash }
+import ./stage { Aims, Cue, Flash }
 import ./swing { Heading }
 import ./watch { Reading, is_due }
 
@@ -15,6 +15,15 @@ pub type Storm {
 }
   claim count_heading(@flashes, :leftward) <= 3 and count_heading(@flashes, :rightward) <= 3
   claim @flashes.size == count_heading(@flashes, :leftward) + count_heading(@flashes, :rightward)
+  claim every flash in @flashes { is_fitted(flash, @kind, @reading) }
+
+// In a kept frame, the spark is as far from the mast as looked level in that sea and direction.
+spec fn is_fitted(flash: Flash, kind: Kind, reading: Reading) -> Bool {
+  swing = flash.frame.swing
+  offset = if swing.heading == :leftward { reading.leftward } else { reading.rightward }
+  gap = if kind == :fitted { offset * reading.sea.speed } else { 0 }
+  swing.sea == reading.sea and flash.frame.spark == some(swing.masthead() + gap)
+}
 
 fn count_heading(flashes: [Flash], heading: Heading) -> Size {
   flashes.count(flash => flash.heading() == heading)
@@ -46,7 +55,10 @@ pub fn Storm.aims(self) -> Aims {
 }
 
 pub fn Storm.record(edit self, flash: Flash) {
-  if @wants(flash.heading()) { @flashes.push(flash) }
+  proved require Cue { sea: @reading.sea, aims: @aims() }.asks_for(flash)
+  claim @flashes == old @flashes + [flash]
+
+  @flashes.push(flash)
 }
 
 pub fn Storm.is_over(self) -> Bool {

@@ -33,12 +33,17 @@ pub type Voyage {
   claim comes_after(@phase, @finished)
   // No spark is awaited or held during a pause, or while there's something to read.
   claim if @is_paused or not @is_underway() { @lookout is :resting(_) }
+  claim if @phase is :storm(_) { @lookout is not :asking(_) }
   // A spark that's awaited or held is one that this phase wants, so its answer won't be refused.
   claim if @lookout is :watching(aims) { aims == @aims() }
   claim if @lookout.flash() is some(flash) { Cue { sea: @sea(), aims: @aims() }.asks_for(flash) }
   // Only a press changes the record, and only a frame brings a spark or a question.
   claim every method except [answer, count_answer] { has_same_answers(self, old self) }
   claim every method except [see] { @lookout is :resting(_) or identical(@lookout, old @lookout) }
+  // Only a frame adds to a storm's frames.
+  claim every method except [see] {
+    @storm_frames().is_empty() or @storm_frames() == old @storm_frames()
+  }
 
 // Whether a phase has its place after these watches. A storm is made from the gale's reading.
 spec fn comes_after(phase: Phase, finished: [Watch]) -> Bool {
@@ -72,6 +77,10 @@ spec fn has_same_answers(after: Voyage, before: Voyage) -> Bool {
   every sea: Sea {
     every heading: Heading { after.answers(sea, heading) == before.answers(sea, heading) }
   }
+}
+
+spec fn Voyage.storm_frames(self) -> [Flash] {
+  if @phase is :storm(raging) | :landfall(raging) { raging.flashes } else { [] }
 }
 
 pub fn Voyage.new() -> Voyage { Voyage {} }
@@ -116,17 +125,24 @@ pub fn Voyage.see(edit self, frame: Frame) {
     }
   }
 
-  claim if @is_asking() { old @lookout.flash() is not none }
+  claim if @is_asking() { old @lookout.flash() is not none and @phase is not :storm(_) }
+
+  // A storm keeps the spark that was last shown, just when a watch would have asked about it.
+  claim if old @phase is :storm(_)
+      and old @lookout is :glimpsed(flash)
+      and not frame.is_late
+      and frame.clock - flash.frame.clock >= 200 {
+    @storm_frames() == old @storm_frames() + [flash] and @lookout.flash() is none
+  } else {
+    @storm_frames() == old @storm_frames()
+  }
 
   if @is_paused or not @is_underway() { return }
   if @lookout.is_upset_by(frame) { @has_stuttered = true }
   @lookout = @lookout.after(frame, () => @aims())
-  if @is_asking() { @has_stuttered = false }
-  @weather_storm()
-}
+  if @lookout is :asking(_) { @has_stuttered = false }
 
-// A storm keeps each spark in place of asking about it, and ends a moment after the last one.
-fn Voyage.weather_storm(edit self) {
+  // A storm keeps each spark in place of asking about it, and ends a moment after the last one.
   if edit @phase is :storm(raging) and @lookout is :asking(flash) {
     raging.record(flash)
     @lookout = :resting(2 * rest_ms)
@@ -244,6 +260,8 @@ pub fn Voyage.toggle_pause(edit self) {
 fn Voyage.enter(edit self, take phase: Phase) {
   proved require comes_after(phase, @finished) and @phase is not :watch(_)
   proved require if phase is :watch(stood) { stood.answered() == 0 }
+  proved require if phase is :storm(raging) { raging.flashes.is_empty() }
+  proved require if phase is :landfall(past) { past.flashes == @storm_frames() }
 
   self = Voyage { phase, finished: @finished }
 }

@@ -7,11 +7,15 @@ import ./landfall { Landfall }
 import ./paint/scene
 import ./practice
 import ./seascape { Seascape }
+import ./stage
 import ./storm { storm_sparks_each_way }
 import ./watch { sparks_each_way }
 
 // The voyage only ever judges a frame that has been painted.
 claim before game.see(seen) { scene.paint(frame: seen) called }
+
+// No handler makes a new stage, which wouldn't know when the last spark was.
+claim never uses stage.Stage.new except [seascape.stage]
 
 type Order = say_left | say_right | pass | pause
 

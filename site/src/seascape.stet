@@ -23,6 +23,20 @@ pub view Seascape() {
 
 // The frame that's painted is the one that the voyage is given, with no wait between the two.
 fn run(canvas: HTMLCanvasElement) {
+  claim before Stage.advance(_, time) {
+    last Window.next_frame returned ms and time == ms.round().to_int_clamped()
+  }
+
+  claim before scene.paint(frame: painted) {
+    last Stage.advance returned made and identical(made, painted)
+  }
+
+  claim before game.see(seen) { last Stage.advance returned made and identical(made, seen) }
+  claim before Stage.advance() {
+    Stage.advance.calls.size == scene.paint.calls.size
+      and Stage.advance.calls.size == game.see.calls.size
+  }
+
   pen = canvas.get_context("2d") else return
   var mood = mood_for(game.trip)
   loop {

@@ -77,7 +77,17 @@ pub type Stage {
   clock: Int = 0,
   last_frame_at: Int = 0,
   last_spark_at: Int = 0,
+  spark_times: ProofOnly<List<Int>> = proof_only([]),
 }
+  // No two sparks are ever within 1.5 seconds, whatever the cues and frames between them.
+  claim every later in 0..@spark_times.size {
+    every earlier in 0..later { @spark_times[later] - @spark_times[earlier] >= 1500 }
+  }
+  claim every time in @spark_times { time <= @last_spark_at }
+  // Nothing can make a stage forget a spark.
+  claim every method {
+    every time in old @spark_times { @spark_times.has(time) }
+  }
 
 pub fn Stage.new() -> Stage { Stage {} }
 
@@ -92,6 +102,8 @@ pub fn Stage.advance(edit self, now: Int, cue: Cue, next_mark: Mark) -> Frame {
   } else {
     now - old @last_spark_at >= 1500 and @last_spark_at == now
   }
+
+  claim @spark_times == old @spark_times + (if result.spark is none { [] } else { [now] })
 
   // A spark is the one that was asked for, measured from where the mast is in its own frame.
   claim if result.spark is some(spark) {
@@ -120,7 +132,11 @@ pub fn Stage.advance(edit self, now: Int, cue: Cue, next_mark: Mark) -> Frame {
 
   may_spark = not is_late and now - @last_spark_at >= spark_interval_ms
   spark = if may_spark { @spark_due(before, cue) } else { none }
-  if spark is not none { @last_spark_at = now }
+  if spark is not none {
+    @last_spark_at = now
+    @spark_times = proof_only(@spark_times + [now])
+  }
+
   Frame { swing: @swing, spark, step, clock: @clock, is_late }
 }
 

@@ -1,0 +1,126 @@
+// Looks at every frame that the page paints, and goes by its pixels alone.
+import test_tabs { BrowserTab, TestColor, becomes_true, css, wait }
+import ./players {
+  begin_first_watch, columns, is_lamp, middle, open_page, question, sparks_done, stand_watches,
+}
+import ./sailors { Eye }
+
+with test_tabs
+
+const frame_ms = 50
+
+// When a spark was painted, and how many centimeters it was to the right of the lamp.
+data Sighting { at: Int, gap: F64 }
+
+type Film { tab: BrowserTab, now: Int = 0, sightings: List<Sighting> = [] }
+
+// A tab also gets a frame at the end of each wait. So the waits have to end on its own frames, or
+// there would be others between them that go unseen.
+fn Film.new(tab: BrowserTab, opened: Moment) -> Film {
+  tab.resize(400, 520, pixel_ratio: 0.6)  // A coarser canvas is quicker to read.
+  tab.set_frame_rate(1000 / frame_ms)
+  wait(Duration.from_ms(frame_ms - (Clock.now() - opened).ms() % frame_ms))
+  Film { tab }
+}
+
+fn is_halo(color: TestColor) -> Bool { color.b > 60 and color.b > color.r + 25 }
+
+// A pixel is 2 cm. Sparks fall within 50 pixels of the middle, and a halo is too wide to fall
+// between those that are tried.
+fn Film.take_frame(edit self) {
+  wait(Duration.from_ms(frame_ms))
+  @now += frame_ms
+  canvas = css("#seascape")
+  if @tab.count(canvas) == 0 { return }
+  tried = List.filled_by(11, i => 155 + 9 * i)
+  hit = tried.first_where(x => is_halo(@tab.color_at(canvas, F64(x), 74.0))) else return
+  spark = middle(columns(@tab, canvas, 74.0, hit - 14, hit + 15, is_halo))
+  lamp = middle(columns(@tab, canvas, 81.0, hit - 35, hit + 36, is_lamp))
+  @sightings.push(Sighting { at: @now, gap: 2.0 * (spark - lamp) })
+}
+
+fn Film.roll_until(edit self, is_done: fn(Film) -> Bool) {
+  for _ in 0..30_000 / frame_ms {
+    if is_done(self) { return }
+    @take_frame()
+  }
+
+  panic("it didn't happen in thirty seconds")
+}
+
+fn Film.roll_to_spark(edit self) {
+  count = @sightings.size
+  @roll_until(film => film.sightings.size > count)
+}
+
+fn Film.roll_to_landfall(edit self) { @roll_until(film => film.tab.count(css(".frozen")) > 0) }
+
+fn Film.roll_for(edit self, ms: Int) {
+  for _ in 0..ms / frame_ms { @take_frame() }
+}
+
+// A spark that lasted for two frames would fail this too.
+fn Film.check_spacing(self) {
+  for i in 1..@sightings.size { expect @sightings[i].at - @sightings[i - 1].at >= 1500 }
+}
+
+test "painted sparks stay 1.5 seconds apart across an answer, a miss, a pause and a start over" {
+  set_time_limit(300s)
+  tab = open_page()
+  var film = Film(tab, Clock.now())
+  begin_first_watch(tab)
+  for key in ["left", "down"] {
+    film.roll_until(_ => tab.is_visible(question))
+    tab.press(key)
+  }
+
+  film.roll_to_spark()
+  for _ in 0..2 { tab.press("escape") }
+  film.roll_to_spark()
+  tab.click("Pause")
+  film.roll_for(2500)
+  expect film.sightings.size == 4
+
+  tab.click("Resume")
+  film.roll_to_spark()
+  for button in ["Pause", "Start over", "Abandon ship"] { tab.click(button) }
+  begin_first_watch(tab)
+  film.roll_to_spark()
+  film.roll_for(2500)
+  expect film.sightings.size == 6
+  film.check_spacing()
+}
+
+// The gaps that the frozen frames' captions give, in centimeters to the right of the lamp.
+fn captioned_gaps(tab: BrowserTab) -> List<F64> {
+  details = tab.texts(css(".frozen small"))
+  var gaps = List<F64>()
+  for index, caption in tab.texts(css(".frozen strong")) {
+    size = caption.strip_suffix(" cm ahead")?.to_float() else panic("{caption} isn't ahead")
+    gaps.push(if details[index].contains("leftward") { -size } else { size })
+  }
+
+  gaps
+}
+
+// The gale's sweeps are 1.3 seconds apart, so here it's only the stage that keeps sparks apart.
+test "a replayed storm keeps its sparks apart, and freezes all but the one that was paused over" {
+  set_time_limit(600s)
+  tab = open_page()
+  opened = Clock.now()
+  stand_watches(tab, [Eye { lead: 10 }, Eye { lead: 10 }, Eye { lead: 40, bias: 15 }])
+  tab.click("Ride it out")
+  expect becomes_true(30s, () => sparks_done(tab) == 5)
+  var film = Film(tab, opened)
+  film.roll_to_landfall()
+  expect film.sightings.size == 1
+
+  tab.click("Watch your storm again")
+  film.roll_to_spark()
+  for _ in 0..2 { tab.press("escape") }
+  film.roll_to_landfall()
+  film.check_spacing()
+  (painted, frozen) = (film.sightings[2..], captioned_gaps(tab))
+  expect painted.size == 6 and frozen.size == 6
+  for index, sighting in painted { expect sighting.gap.is_near(frozen[index], 3.0) }
+}

@@ -91,6 +91,25 @@ test "painted sparks stay 1.5 seconds apart across an answer, a miss, a pause an
   film.check_spacing()
 }
 
+test "a painted spark that's followed by a stall can't be answered, and the next one can" {
+  set_time_limit(300s)
+  tab = open_page()
+  var film = Film(tab, Clock.now())
+  begin_first_watch(tab)
+  film.roll_to_spark()
+  tab.hide()
+  wait(100ms)
+  tab.show()
+  film.roll_for(400)
+  tab.press("left")
+  expect tab.is_visible("The picture stuttered. Waiting for a smooth pass.")
+    and sparks_done(tab) == 0
+  film.roll_to_spark()
+  film.roll_for(400)
+  tab.press("left")
+  expect sparks_done(tab) == 1
+}
+
 // The gaps that the frozen frames' captions give, in centimeters to the right of the lamp.
 fn captioned_gaps(tab: BrowserTab) -> List<F64> {
   details = tab.texts(css(".frozen small"))

@@ -6,10 +6,10 @@ with test_tabs
 
 const earlier_log = `{"entries":[{"at":"2027-02-27T09:00:00Z","lead_ms":41,"margin_ms":15}]}`
 
-fn sail(eyes: [Eye; 3]) -> BrowserTab {
+fn sail(eyes: [Eye; 3], is_distracted: Bool = false) -> BrowserTab {
   tab = open_page()
   tab.store(:local, "logbook", earlier_log)
-  stand_watches(tab, eyes)
+  stand_watches(tab, eyes, is_distracted: is_distracted)
   tab.click("Ride it out")
   expect tab.is_visible("The storm") and not tab.is_visible("Left")
   await_landfall(tab)
@@ -102,7 +102,12 @@ fn centers(tab: BrowserTab, target: Str) -> List<F64> {
 
 test "the report gives each watch's lead, with the liking for one side kept apart" {
   set_time_limit(300s)
-  tab = sail([Eye { lead: 30, bias: 20 }, Eye { lead: 50, bias: 20 }, Eye { lead: 80, bias: 20 }])
+
+  // Missed sparks, pauses and the presses that follow them make no difference to any figure.
+  tab = sail(
+    [Eye { lead: 30, bias: 20 }, Eye { lead: 50, bias: 20 }, Eye { lead: 80, bias: 20 }],
+    is_distracted: true,
+  )
   tab.resize(1280, 800)
   tab.click("See your reading")
   wait(1s)

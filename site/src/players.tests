@@ -47,9 +47,14 @@ pub fn middle(found: [Int]) -> F64 {
   F64(found.sum()) / F64(found.size)
 }
 
+fn let_spark_go(tab: BrowserTab, keys: [Str]) {
+  await_question(tab)
+  for key in keys { tab.press(key) }
+}
+
 // Stands all three watches. The page doesn't say where a spark was, so this follows the search
-// that places them.
-pub fn stand_watches(tab: BrowserTab, eyes: [Eye; 3]) {
+// that places them. A distracted player also lets two sparks go in each watch.
+pub fn stand_watches(tab: BrowserTab, eyes: [Eye; 3], is_distracted: Bool = false) {
   skip_to_watches(tab)
   for index, eye in eyes {
     speed = [3, 5, 7][index]
@@ -57,7 +62,9 @@ pub fn stand_watches(tab: BrowserTab, eyes: [Eye; 3]) {
     expect tab.is_visible("16 sparks, with the masthead passing at {speed} m/s.")
     tab.click("Take the watch")
     var leftward = List<Answer>(), rightward = List<Answer>()
-    for _ in 0..16 {
+    for round in 0..16 {
+      if is_distracted and round == 1 { let_spark_go(tab, ["down", "left"]) }
+      if is_distracted and round == 15 { let_spark_go(tab, ["escape", "right", "escape", "right"]) }
       await_question(tab)
       is_leftward = tab.name_of(css("#seascape")).ends_with("leftward")
       edit answers = if is_leftward { leftward } else { rightward }

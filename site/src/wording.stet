@@ -35,6 +35,13 @@ pub fn verdict_headline(found: Findings) -> Text {
     result == "Your eye runs {-found.lead_ms} ms behind the world"
   }
 
+  // No other headline has a figure, or says ahead or behind.
+  claim if found.verdict() is not :ahead | :behind {
+    result == "Your eye keeps pace with the world"
+      or result == "Your answers were too one-sided to read"
+      or result == "Your answers were too mixed to read"
+  }
+
   match found.verdict() {
     :ahead => "Your eye runs {found.lead_ms} ms ahead of the world"
     :behind => "Your eye runs {-found.lead_ms} ms behind the world"

@@ -18,29 +18,60 @@ only been tried in Chromium, by simulated players. It's a demonstration and not 
 
 ## The rules that it keeps
 
+The proofs stop at the painter and the views. They also trust the page's runtime, whose model is
+experimental, and most say nothing about a call that panics.
+
 **The truth is where the mast was in the very frame that had the spark.**
 - Proved: a spark is placed at the offset that was asked for, from the masthead in its own frame,
-  while the mast is moving at that watch's full speed. An answer is recorded with exactly that
-  offset. The page only judges frames that it has passed to the painter.
+  while the mast is moving at that watch's full speed. The frame loop passes each frame that it
+  makes to the painter, and then has it judged.
+- Proved: an answer in a watch is kept once, with the side that was given and the sea, direction and
+  exact offset of the last spark. An early, repeated or practice answer changes no record, and
+  nothing else in a voyage does. A spark that's missed, paused over or stuttered is let go for good.
+- Proved: a storm keeps each spark's own frame, unless it's paused over or stuttered. Those frames
+  are in the gale, at the offset that the gale's watch found for their direction, or at no offset in
+  a storm with no gaps.
+- Checked on every frame, as the page runs: that a spark is one that the voyage had asked for. The
+  last two proofs rest on that, and the frame loop would stop if it failed.
 - Only tested: that the painter puts the lamp and the spark where the frame says, both live and
-  frozen, and that each button press reaches the record for the spark that was just shown.
+  frozen, that the frozen frames have the gaps that were painted live, and that each button and key
+  gives its own answer.
 
 **Leftward and rightward sweeps are equally frequent, so a side preference can't pass for lag.**
 - Proved: a watch gives a reading just when it has eight answers for each direction, and neither
   direction is ever more than two ahead. A storm is over just when it has kept three sparks each way.
-- Proved: if sparks at the same offset always get the same answer, whichever way the mast is going,
-  the watch's lead is exactly zero. That covers someone who only ever presses one button.
-- Only tested: that a real lead is found, which for a sharp eye is to within 16 ms in each watch,
-  and the averaging of the three watches.
+- Proved: the three watches are stood once each. A watch's figure for each direction is the estimate
+  from its own answers for that direction. Its lead is half their difference, and the voyage's is the
+  mean of the three, each to within a millisecond. The estimate itself is only tested.
+- Proved: if in each watch sparks at the same offset always get the same answer, whichever way the
+  mast is going, every lead is exactly zero. The headline then gives no figure, and any entry in the
+  log has a lead of zero. That covers someone who only ever presses one button.
+- Proved: the headline only says ahead or behind if the lead is beyond its margin, and then it gives
+  that lead. The log gets the same lead and margin, unless the answers went unread.
+- Only tested: that a blurred eye with a liking for one side, whose answers vary, is told of a lead
+  in at most one voyage in twenty, and a guesser in at most one in ten.
+- Only tested: that a real lead is found, which for a sharp eye is to within 16 ms in each watch, and
+  that the page shows and logs the findings of the voyage that was just sailed.
 
 **Sparks stay small and well separated in time.**
-- Proved: a frame has a spark only if the last one was at least 1.5 seconds before, so none lasts
-  for two frames.
-- Only tested: that a live spark's halo is at most a twentieth of the window's shorter side, and
-  that sparks do keep coming.
+- Proved: any two sparks that a stage makes are at least 1.5 seconds apart, so none lasts for two
+  frames. The page makes just one stage, and gives it the browser's frame times, to the millisecond.
+  So a pause, a start over or a replayed storm doesn't reset that. Frozen frames are still pictures,
+  and don't count.
+- Only tested: that the painted sparks are as far apart, across each of those three, that a live
+  spark's halo is at most a twentieth of the window's shorter side, and that sparks do keep coming.
 
-Also only tested are the margin of error, which holds the truth for at least nine in ten simulated
-eyes, and the captions, chart, table and log.
+**The margin of error holds the true lead in at least nine voyages out of ten.** This is only tested,
+on 500 simulated voyages for each of seven eyes, which press the wrong button once in fifty. An eye's
+blur is the offset that it gets right about three times in four. The test has leads of up to 130 ms
+with blurs from 8 to 35 ms, and a lead of 80 with a blur of 50.
+
+It doesn't hold beyond that range. A large or blurred lead reads low, as 130 ms with a blur of 50
+reads about 100, and that eye's margin holds about eight times in ten. It also falls short as a level
+nears the widest offset, and the page says that the lead may be more once one reads 145 ms. An eye
+with no blur at all can make the same error in every search, of up to 16 ms and outside its margin.
+
+The captions, chart and table are only tested.
 
 ## What the brief left open
 
@@ -52,7 +83,8 @@ eyes, and the captions, chart, table and log.
 - Fast screens are drawn at no more than 100 frames a second, so that a spark isn't too brief to see.
 - The storm uses the gale's speed and the offsets found in it. It can be watched again, or with no gaps.
 - Answers that are too one-sided, or have a margin over 40 ms, get no headline figure. A lead that's
-  within its margin is reported as keeping pace.
+  within its margin is reported as keeping pace, and the first screen gives no figure for it.
+- The margin is wider for levels that are far from the mast, since the search pulls those toward zero.
 - The last ten readings are kept in the browser. A voyage in progress doesn't survive a reload.
 - With reduced motion, the ship only rolls while there are sparks to watch.
 
@@ -67,6 +99,7 @@ It's all in site/src.
 | lookout, practice, storm, voyage | Run one question, and the whole visit |
 | camera, paint/ | Paint a frame on a canvas |
 | wording, plot, logbook | Work out what the last screen says |
+| fairness | Prove that a side preference gives no lead in those words |
 | game, seascape | Hold the state, and run the frame loop |
 | app, cards, deck, frozen, landfall, report, chart, history | The views |
 

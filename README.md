@@ -68,8 +68,7 @@ with blurs from 8 to 35 ms, and a lead of 80 with a blur of 50.
 
 It doesn't hold beyond that range. A large or blurred lead reads low, as 130 ms with a blur of 50
 reads about 100, and that eye's margin holds about eight times in ten. It also falls short as a level
-nears the widest offset, and the page says that the lead may be more once one reads 145 ms. An eye
-with no blur at all can make the same error in every search, of up to 16 ms and outside its margin.
+nears the widest offset, and the page says that the lead may be more once one reads 145 ms.
 
 The captions, chart and table are only tested.
 

@@ -1,18 +1,20 @@
 import ./sailors { Eye }
 import ./stage { Flash, Stage }
 
-// A voyage with its stage, and every flash that has been drawn.
+// A voyage with its stage, and every flash and masthead that has been drawn.
 type Ship {
   voyage: Voyage = Voyage(),
   stage: Stage = Stage(),
   now: Int = 0,
   drawn: List<Flash> = [],
+  mastheads: List<Int> = [],
 }
 
 fn Ship.tick(edit self, ms: Int = 20) {
   @now += ms
   frame = @stage.advance(@now, @voyage.cue(), @now % 181 - 90)
   if frame.flash() is some(flash) { @drawn.push(flash) }
+  @mastheads.push(frame.masthead())
   @voyage.see(frame)
 }
 
@@ -67,6 +69,23 @@ test "a voyage draws eight sparks each way in each sea, and records each as it w
       expect gaps == answers.map(answer => answer.offset * stood.sea.speed)
     }
   }
+}
+
+// With reduced motion the ship stands still for a briefing, as it does here.
+test "the mast comes up to the breeze's first spark at 5 m/s, however long the last answer took" {
+  thinking_ms = each(0, 200, 400, 600)
+  var ship = on_first_watch()
+  ship.now = each(0, 60, 120)  // The marks go by the time.
+  for _ in 0..16 {
+    asked = ship.next_question()
+    for _ in 0..thinking_ms / 20 { ship.tick() }
+    ship.voyage.answer(Eye { lead: 60 }.judge(asked.heading(), asked.offset()))
+  }
+
+  ship.voyage.proceed()
+  flash = ship.next_flash()
+  earlier = ship.mastheads[ship.mastheads.size - 6]
+  expect (flash.frame.masthead() - earlier).abs() == 500  // That's in five frames of 20 ms.
 }
 
 test "an answer counts once, and only after its spark" {

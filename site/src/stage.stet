@@ -118,8 +118,12 @@ pub fn Stage.advance(edit self, now: Int, cue: Cue, next_mark: Mark) -> Frame {
   claim result.is_late == (now - old @last_frame_at > 80) and @last_frame_at == now
   claim if result.is_late { result.spark is none }
 
-  // When there's a spark, the mast is moving at the sea's full speed.
+  // When there's a spark, the mast is moving at the sea's full speed, going by the frames' times.
   claim if result.spark is not none { result.swing.is_steady() and not cue.is_still }
+  claim if result.spark is not none {
+    result.masthead() - old @swing.masthead()
+      == result.swing.heading.sign * cue.sea.speed * (now - old @last_frame_at)
+  }
 
   waited = now - @last_frame_at
   step: Step = if cue.is_still { 0 } else { waited.clamp(0, longest_step_ms) }

@@ -40,6 +40,22 @@ test "sparks keep coming, well apart and at the mark" (
   }
 }
 
+test "the sea never changes in the sweep that leads up to a spark" (
+  legs: List<(Sea, Offset, Mark, FrameTime)>,
+) {
+  var stage = Stage(), now = 0, sweep: List<Swing> = [Swing()]
+  for (sea, offset, mark, frame_ms) in legs {
+    cue = Cue { sea, aims: Aims { leftward: offset, rightward: offset } }
+    for _ in 0..60 {
+      now += frame_ms
+      frame = stage.advance(now, cue, mark)
+      sweep.retain(swing => swing.heading == frame.swing.heading)
+      sweep.push(frame.swing)
+      if frame.spark is not none { expect sweep.all(swing => swing.sea == sea) }
+    }
+  }
+}
+
 test "there's no spark unless one is wanted, the ship is moving and the picture is smooth" {
   aims = Aims { leftward: 0, rightward: 0 }
   expect flashes(Cue { sea: :swell, aims }, 80).size > 0

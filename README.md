@@ -23,8 +23,9 @@ experimental, and most say nothing about a call that panics.
 
 **The truth is where the mast was in the very frame that had the spark.**
 - Proved: a spark is placed at the offset that was asked for, from the masthead in its own frame,
-  while the mast is moving at that watch's full speed. The frame loop passes each frame that it
-  makes to the painter, and then has it judged.
+  and the mast has come from the frame before at that watch's full speed. The frame loop passes each
+  frame that it makes to the painter, and then has it judged.
+- Only tested: that a sweep in which the sea changes gets no spark.
 - Proved: an answer in a watch is kept once, with the side that was given and the sea, direction and
   exact offset of the last spark. An early, repeated or practice answer changes no record, and
   nothing else in a voyage does. A spark that's missed, paused over or stuttered is let go for good.

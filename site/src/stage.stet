@@ -134,7 +134,7 @@ pub fn Stage.advance(edit self, now: Int, cue: Cue, next_mark: Mark) -> Frame {
   @swing.advance(step, cue.sea)
   if @swing.heading != before.heading { @mark = next_mark }
 
-  may_spark = not is_late and now - @last_spark_at >= spark_interval_ms
+  may_spark = not is_late and not @swing.has_lurched and now - @last_spark_at >= spark_interval_ms
   spark = if may_spark { @spark_due(before, cue) } else { none }
   if spark is not none {
     @last_spark_at = now

@@ -28,6 +28,8 @@ pub type Swing {
   pub readonly heading: Heading = :rightward,
   // This is negative until the mast passes upright.
   pub readonly time: Int = 0,
+  // This sweep began in another sea.
+  pub readonly has_lurched: Bool = false,
 }
   claim -2 * @sea.steady_ms <= @time < 2 * @sea.steady_ms
 
@@ -47,9 +49,14 @@ pub fn Swing.masthead(self) -> Int {
 pub fn Swing.advance(edit self, step: Step, sea: Sea) {
   was_rising = @time < 0
   @time += step
-  if was_rising and @time >= 0 { @sea = sea }
+  if was_rising and @time >= 0 {
+    @has_lurched = sea != @sea
+    @sea = sea
+  }
+
   if @time >= 2 * @sea.steady_ms {
     @time -= 4 * @sea.steady_ms
     @heading = @heading.reversed()
+    @has_lurched = false
   }
 }

@@ -2,6 +2,7 @@ import random
 import ./sailors { Eye, first_flash, stand_watch }
 import ./stage { Cue }
 import ./swing { Sea }
+import ./wording
 
 fn findings_for(eye: Eye) -> Findings {
   of(Sea.all.map(sea => stand_watch(sea, eye))) else panic("the watches are over")
@@ -15,6 +16,25 @@ test "each kind of eye gets its verdict" {
   expect findings_for(Eye { bias: 50 }).verdict() == :level
   expect findings_for(Eye { bias: 1000 }).verdict() == :one_sided
   expect findings_for(Eye { bias: -1000 }).verdict() == :one_sided
+}
+
+test "someone who keeps to one button in each watch gets no reading, even if it isn't the same one" {
+  watches = [
+    stand_watch(:swell, Eye { bias: 1000 }),
+    stand_watch(:breeze, Eye { bias: -1000 }),
+    stand_watch(:gale, Eye { bias: 1000 }),
+  ]
+  expect of(watches)?.verdict() == :one_sided
+}
+
+test "a watch with only one answer doesn't water down the others' lead" {
+  watches = [
+    stand_watch(:swell, Eye { lead: 90 }),
+    stand_watch(:breeze, Eye { lead: 90 }),
+    stand_watch(:gale, Eye { bias: 1000 }),
+  ]
+  found = of(watches) else panic("the watches are over")
+  expect wording.verdict_headline(found) == "Your answers were too one-sided to read"
 }
 
 test "a lead that's beyond the widest offset is marked" {

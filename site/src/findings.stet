@@ -1,5 +1,5 @@
 // What the three watches add up to.
-import ./estimate
+import ./estimate { Side }
 import ./watch { Reading, Watch }
 
 pub data Findings { lead_ms: Int, margin_ms: Int, bias_ms: Int, is_at_limit: Bool = false }
@@ -10,6 +10,12 @@ pub type Verdict = ahead | behind | level | one_sided | mixed
 const near_limit = 145
 
 pub fn readings(watches: [Watch]) -> List<Reading> { watches.filter_map(stood => stood.reading()) }
+
+spec fn got_one_answer(stood: Watch) -> Bool {
+  stood.answered() == 16 and any side: Side {
+    every answer in stood.leftward + stood.rightward { answer.said == side }
+  }
+}
 
 pub fn of(watches: [Watch]) -> Findings? {
   // The three watches of a voyage count equally, and the lead is their mean to the millisecond.
@@ -23,6 +29,11 @@ pub fn of(watches: [Watch]) -> Findings? {
   }
 
   claim if result is some(whole) { whole.margin_ms >= 0 }
+
+  // A watch that only got one answer has measured nothing, so no lead is read from it.
+  claim if result is some(whole) and any stood in watches { got_one_answer(stood) } {
+    whole.verdict() == :one_sided
+  }
 
   found = readings(watches)
   if found.is_empty() { return none }

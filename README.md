@@ -47,6 +47,8 @@ experimental, and most say nothing about a call that panics.
 - Proved: if in each watch sparks at the same offset always get the same answer, whichever way the
   mast is going, every lead is exactly zero. The headline then gives no figure, and any entry in the
   log has a lead of zero. That covers someone who only ever presses one button.
+- Proved: if any watch only got one answer, the voyage goes unread as too one-sided. That a watch
+  isn't called one-sided with fewer than 14 answers alike is only tested.
 - Proved: the headline only says ahead or behind if the lead is beyond its margin, and then it gives
   that lead. The log gets the same lead and margin, unless the answers went unread.
 - Only tested: that a blurred eye with a liking for one side, whose answers vary, is told of a lead
@@ -84,6 +86,7 @@ The captions, chart and table are only tested.
 - The storm uses the gale's speed and the offsets found in it. It can be watched again, or with no gaps.
 - Answers that are too one-sided, or have a margin over 40 ms, get no headline figure. A lead that's
   within its margin is reported as keeping pace, and the first screen gives no figure for it.
+- Answers are too one-sided if 14 of a watch's 16 are alike, or the mean liking is 100 ms or more.
 - The margin is wider for levels that are far from the mast, since the search pulls those toward zero.
 - The last ten readings are kept in the browser. A voyage in progress doesn't survive a reload.
 - With reduced motion, the ship only rolls while there are sparks to watch.

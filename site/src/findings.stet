@@ -2,7 +2,13 @@
 import ./estimate { Side }
 import ./watch { Reading, Watch }
 
-pub data Findings { lead_ms: Int, margin_ms: Int, bias_ms: Int, is_at_limit: Bool = false }
+pub data Findings {
+  lead_ms: Int,
+  margin_ms: Int,
+  bias_ms: Int,
+  is_at_limit: Bool = false,
+  has_one_sided_watch: Bool = false,
+}
 
 pub type Verdict = ahead | behind | level | one_sided | mixed
 
@@ -42,6 +48,7 @@ pub fn of(watches: [Watch]) -> Findings? {
     margin_ms: estimate.margin(watches.flat_map(stood => [stood.leftward, stood.rightward])),
     bias_ms: found.sum(reading => reading.bias_ms()) / found.size,
     is_at_limit: found.any(it => max(it.leftward.abs(), it.rightward.abs()) >= near_limit),
+    has_one_sided_watch: watches.any(stood => stood.is_one_sided()),
   }
 }
 
@@ -52,9 +59,10 @@ pub fn Findings.verdict(self) -> Verdict {
   claim if result == :level { @lead_ms.abs() <= @margin_ms }
 
   // Answers go unread just when they're very lopsided or very unsure.
-  claim (result is :one_sided | :mixed) == (@bias_ms.abs() >= 100 or @margin_ms > 40)
+  claim (result is :one_sided | :mixed)
+    == (@has_one_sided_watch or @bias_ms.abs() >= 100 or @margin_ms > 40)
 
-  if @bias_ms.abs() >= 100 { return :one_sided }
+  if @has_one_sided_watch or @bias_ms.abs() >= 100 { return :one_sided }
   if @margin_ms > 40 { return :mixed }
   if @lead_ms > @margin_ms { :ahead } else if @lead_ms < -@margin_ms { :behind } else { :level }
 }

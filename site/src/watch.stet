@@ -29,6 +29,12 @@ pub fn Watch.new(sea: Sea) -> Watch { Watch { sea } }
 
 pub fn Watch.answered(self) -> Int { @leftward.size + @rightward.size }
 
+// Whether one side got all sixteen answers, apart from a slip or two.
+pub fn Watch.is_one_sided(self) -> Bool {
+  answers = @leftward + @rightward
+  Side.all.any(side => answers.count(answer => answer.said == side) >= 2 * sparks_each_way - 2)
+}
+
 fn Watch.wants(self, heading: Heading) -> Bool {
   match heading {
     :leftward => is_due(@leftward.size, @rightward.size, sparks_each_way)

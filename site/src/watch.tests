@@ -40,3 +40,14 @@ test "a spark counts once, and only in its own sea" {
   stood.record(first_flash(Cue { sea: :gale, aims: Aims { leftward: 0 } }), :left)
   expect stood.rightward == [Answer { offset: 0, said: :left }] and stood.leftward.is_empty()
 }
+
+test "a watch is one-sided just when a side has at least 14 of its 16 answers" {
+  lefts = each(0..=16)
+  var stood = Watch(:swell)
+  for round in 0..16 {
+    flash = first_flash(Cue { sea: :swell, aims: stood.aims() })
+    stood.record(flash, if round < lefts { :left } else { :right })
+  }
+
+  expect stood.is_one_sided() == (lefts is 0..=2 | 14..=16)
+}

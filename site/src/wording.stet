@@ -68,8 +68,8 @@ pub fn verdict_detail(found: Findings) -> Text {
         + "{margin}.{limit} That’s unusual, since for most people a flash seems to trail."
     :level => "Your lead came to {found.lead_ms} ms, {margin}, which can’t be told from none. The "
       + "effect tends to vanish if your eyes follow the mast, so try holding them on the star."
-    :one_sided => "Most sparks got the same answer, whichever way the mast was going. That shows a "
-      + "liking for one side, and the page won’t take it for a lead."
+    :one_sided => "In at least one watch, most sparks got the same answer, whichever way the mast "
+      + "was going. That shows a liking for one side, and the page won’t take it for a lead."
     :mixed => "Even wide gaps got answers on both sides, so the figures below are rough. Try again "
       + "in a darker room, and use “Missed it” for a spark that you didn’t see."
   }

@@ -92,6 +92,10 @@ fn Sailor.sail(self, seed: Int) -> Findings {
 
 fn Sailor.voyages(self) -> List<Findings> { List.filled_by(voyage_count, seed => @sail(seed)) }
 
+// The widest margins are the likeliest to hold, but nobody sees them, since those voyages go
+// unread.
+fn is_told(found: Findings) -> Bool { wording.verdict_detail(found).contains("give or take") }
+
 test "the margin holds the true lead in nine whole voyages out of ten" {
   set_time_limit(120s)
   sailor = each(
@@ -107,6 +111,14 @@ test "the margin holds the true lead in nine whole voyages out of ten" {
   truth = sailor.leads.sum() / 3
   held = sailor.voyages().count(found => (found.lead_ms - truth).abs() <= found.margin_ms)
   expect 10 * held >= 9 * voyage_count
+}
+
+test "a blurred eye that's given a margin finds its lead within it nine times in ten" {
+  set_time_limit(120s)
+  sailor = Sailor { leads: [80; 3], blur: 50.0 }
+  told = List.filled_by(2000, seed => sailor.sail(seed)).filter(is_told)
+  held = told.count(found => (found.lead_ms - 80).abs() <= found.margin_ms)
+  expect told.size >= 800 and 10 * held >= 9 * told.size
 }
 
 // A margin that was wide enough for anything would pass the test above.

@@ -72,7 +72,7 @@ test "at most one guesser in ten is told that they have a lead" {
 // An eye's lead in each of the three seas, and what stays the same from one to the next.
 data Sailor { leads: [Int; 3], blur: F64, bias: Int = 0 }
 
-const voyage_count = 500
+const voyage_count = 2000
 
 fn Sailor.sail(self, seed: Int) -> Findings {
   var rng = random.new(seed), watches = List<Watch>()
@@ -96,7 +96,7 @@ fn Sailor.voyages(self) -> List<Findings> { List.filled_by(voyage_count, seed =>
 // unread.
 fn is_told(found: Findings) -> Bool { wording.verdict_detail(found).contains("give or take") }
 
-test "the margin holds the true lead in nine whole voyages out of ten" {
+test "the margin holds the true lead in nine voyages out of ten, and of those that give it" {
   set_time_limit(120s)
   sailor = each(
     Sailor { leads: [10; 3], blur: 8.0 },
@@ -109,16 +109,13 @@ test "the margin holds the true lead in nine whole voyages out of ten" {
   )
 
   truth = sailor.leads.sum() / 3
-  held = sailor.voyages().count(found => (found.lead_ms - truth).abs() <= found.margin_ms)
-  expect 10 * held >= 9 * voyage_count
-}
-
-test "a blurred eye that's given a margin finds its lead within it nine times in ten" {
-  set_time_limit(120s)
-  sailor = Sailor { leads: [80; 3], blur: 50.0 }
-  told = List.filled_by(2000, seed => sailor.sail(seed)).filter(is_told)
-  held = told.count(found => (found.lead_ms - 80).abs() <= found.margin_ms)
-  expect told.size >= 800 and 10 * held >= 9 * told.size
+  voyages = sailor.voyages()
+  told = voyages.filter(is_told)
+  expect 5 * told.size >= 2 * voyage_count
+  for counted in [voyages, told] {
+    held = counted.count(found => (found.lead_ms - truth).abs() <= found.margin_ms)
+    expect 10 * held >= 9 * counted.size
+  }
 }
 
 // A margin that was wide enough for anything would pass the test above.

@@ -65,13 +65,15 @@ experimental, and most say nothing about a call that panics.
   spark's halo is at most a twentieth of the window's shorter side, and that sparks do keep coming.
 
 **The margin of error holds the true lead in at least nine voyages out of ten.** This is only tested,
-on 500 simulated voyages for each of seven eyes, which press the wrong button once in fifty. An eye's
-blur is the offset that it gets right about three times in four. The test has leads of up to 130 ms
-with blurs from 8 to 35 ms, and a lead of 80 with a blur of 50.
+on 2,000 simulated voyages for each of seven eyes, and again on just those in which the margin is shown.
+The eyes press the wrong button once in fifty. An eye's blur is the offset that it gets right about
+three times in four. The test has leads of up to 130 ms with blurs from 8 to 35 ms, and a lead of 80
+with a blur of 50, which only just passes.
 
 It doesn't hold beyond that range. A large or blurred lead reads low, as 130 ms with a blur of 50
-reads about 100, and that eye's margin holds about eight times in ten. It also falls short as a level
-nears the widest offset, and the page says that the lead may be more once one reads 145 ms.
+reads about 100, and the margin that's shown to that eye holds about three times in four. It also falls
+short as a level nears the widest offset. Once one reads 145 ms, a headline's figure comes with a
+warning that it may be more.
 
 The captions, chart and table are only tested.
 
@@ -88,6 +90,7 @@ The captions, chart and table are only tested.
   within its margin is reported as keeping pace, and the first screen gives no figure for it.
 - Answers are too one-sided if 14 of a watch's 16 are alike, or the mean liking is 100 ms or more.
 - The margin is wider for levels that are far from the mast, since the search pulls those toward zero.
+  One that comes to between 30 and 40 ms is given as 40.
 - The last ten readings are kept in the browser. A voyage in progress doesn't survive a reload.
 - With reduced motion, the ship only rolls while there are sparks to watch.
 

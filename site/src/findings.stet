@@ -15,6 +15,15 @@ pub type Verdict = ahead | behind | level | one_sided | mixed
 // A level this close to the widest offset may really be beyond it.
 const near_limit = 145
 
+// A voyage with a wider margin than this goes unread.
+const widest_margin = 40
+
+// A margin that only just gets under the limit is often a blurred eye's lucky voyage, and too
+// narrow for it. So it's given as the limit.
+fn cautious(margin_ms: Int) -> Int {
+  if 30 < margin_ms < widest_margin { widest_margin } else { margin_ms }
+}
+
 pub fn readings(watches: [Watch]) -> List<Reading> { watches.filter_map(stood => stood.reading()) }
 
 spec fn got_one_answer(stood: Watch) -> Bool {
@@ -43,9 +52,10 @@ pub fn of(watches: [Watch]) -> Findings? {
 
   found = readings(watches)
   if found.is_empty() { return none }
+  series = watches.flat_map(stood => [stood.leftward, stood.rightward])
   Findings {
     lead_ms: found.sum(reading => reading.lead_ms()) / found.size,
-    margin_ms: estimate.margin(watches.flat_map(stood => [stood.leftward, stood.rightward])),
+    margin_ms: cautious(estimate.margin(series)),
     bias_ms: found.sum(reading => reading.bias_ms()) / found.size,
     is_at_limit: found.any(it => max(it.leftward.abs(), it.rightward.abs()) >= near_limit),
     has_one_sided_watch: watches.any(stood => stood.is_one_sided()),
@@ -63,6 +73,6 @@ pub fn Findings.verdict(self) -> Verdict {
     == (@has_one_sided_watch or @bias_ms.abs() >= 100 or @margin_ms > 40)
 
   if @has_one_sided_watch or @bias_ms.abs() >= 100 { return :one_sided }
-  if @margin_ms > 40 { return :mixed }
+  if @margin_ms > widest_margin { return :mixed }
   if @lead_ms > @margin_ms { :ahead } else if @lead_ms < -@margin_ms { :behind } else { :level }
 }

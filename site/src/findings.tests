@@ -9,6 +9,7 @@ fn findings_for(eye: Eye) -> Findings {
 }
 
 expect of([]) is none
+expect [30, 31, 40, 41].map(cautious) == [30, 40, 40, 41]
 
 test "each kind of eye gets its verdict" {
   expect findings_for(Eye { lead: 60 }).verdict() == :ahead
@@ -97,7 +98,7 @@ fn Sailor.voyages(self) -> List<Findings> { List.filled_by(voyage_count, seed =>
 fn is_told(found: Findings) -> Bool { wording.verdict_detail(found).contains("give or take") }
 
 test "the margin holds the true lead in nine voyages out of ten, and of those that give it" {
-  set_time_limit(120s)
+  set_time_limit(300s)
   sailor = each(
     Sailor { leads: [10; 3], blur: 8.0 },
     Sailor { leads: [60; 3], blur: 18.0 },

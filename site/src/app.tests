@@ -59,6 +59,15 @@ test "a pause drops the question, and keeps the answers until the player starts 
   expect sparks_done(tab) == 0
 }
 
+test "a reload asks before it loses an answer" {
+  tab = open_page()
+  begin_first_watch(tab)
+  await_question(tab)
+  tab.press("left")
+  tab.reload()
+  expect tab.browser_messages() == ["Leave site?"]
+}
+
 test "a picture that stutters gets no sparks, and the page says why" {
   tab = open_page()
   tab.set_frame_rate(5)

@@ -91,7 +91,8 @@ The captions, chart and table are only tested.
 - Answers are too one-sided if 14 of a watch's 16 are alike, or the mean liking is 100 ms or more.
 - The margin is wider for levels that are far from the mast, since the search pulls those toward zero.
   One that comes to between 30 and 40 ms is given as 40.
-- The last ten readings are kept in the browser. A voyage in progress doesn't survive a reload.
+- The last ten readings are kept in the browser. A voyage in progress doesn't survive a reload, so
+  from its first counted answer until the last screen, the browser asks before leaving.
 - With reduced motion, the ship only rolls while there are sparks to watch.
 
 ## The code

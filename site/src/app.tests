@@ -59,8 +59,12 @@ test "a pause drops the question, and keeps the answers until the player starts 
   expect sparks_done(tab) == 0
 }
 
-test "a reload asks before it loses an answer" {
+test "a reload asks before it loses an answer, and not if there's none" {
   tab = open_page()
+  begin_first_watch(tab)
+  await_question(tab)
+  tab.reload()
+  expect tab.browser_messages().is_empty()
   begin_first_watch(tab)
   await_question(tab)
   tab.press("left")

@@ -1,4 +1,5 @@
 // The page's state. The rules are in voyage.stet.
+import router
 import storage
 import ./estimate { Side }
 import ./findings
@@ -40,4 +41,10 @@ action acknowledge(said: Side) {
   @just_said = said
   await sleep(300ms)
   @just_said = none
+}
+
+task ask_before_leaving {
+  run while @trip.has_answers_to_lose()
+
+  await router.ask_before_leaving("Leave? This voyage’s answers will be lost.")
 }

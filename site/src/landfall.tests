@@ -128,6 +128,7 @@ test "the report gives each watch's lead, with the liking for one side kept apar
   tab.click("Sail again")
   expect tab.is_visible("Come aboard")
   tab.reload()
+  expect tab.browser_messages().is_empty()
   expect tab.is_visible("The last voyage in the log found a lead of 58 ms.")
 }
 

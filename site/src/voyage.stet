@@ -100,6 +100,17 @@ pub fn Voyage.is_underway(self) -> Bool { @phase is :practice(_) | :watch(_) | :
 
 pub fn Voyage.is_asking(self) -> Bool { @lookout is :asking(_) }
 
+// Whether there are answers, and the screen that shows their reading is still to come.
+pub fn Voyage.has_answers_to_lose(self) -> Bool {
+  spec has_answers = any sea: Sea {
+    any heading: Heading { not @answers(sea, heading).is_empty() }
+  }
+  claim result == (has_answers and @phase is not :landfall(_))
+
+  if @phase is :landfall(_) { return false }
+  not @finished.is_empty() or (@phase is :watch(stood) and stood.answered() > 0)
+}
+
 pub fn Voyage.cue(self) -> Cue {
   aims = if @lookout is :watching(wanted) { wanted } else { Aims {} }
   Cue { sea: @sea(), aims, is_still: @is_paused }

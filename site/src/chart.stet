@@ -4,7 +4,7 @@ import ./watch { Watch }
 import ./wording { centimeters }
 
 pub view Chart(watches: List<Watch>) {
-  live axis = plot.axis_for(watches.flat_map(stood => plot.dots(stood).map(dot => dot.lead_mm)))
+  live axis = plot.shared_axis(watches)
 
   <figure class="chart">
     <figcaption>

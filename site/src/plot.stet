@@ -21,8 +21,12 @@ fn dot(answer: Answer, heading: Heading, speed: Int) -> Dot {
 // The ends are in ticks from the mast.
 pub data Axis { tick_mm: Int, first: Int, last: Int }
 
+pub fn shared_axis(watches: [Watch]) -> Axis {
+  axis_for(watches.flat_map(stood => dots(stood).map(it => it.lead_mm)))
+}
+
 // The axis always has the mast on it, with room on both sides.
-pub fn axis_for(leads_mm: [Int]) -> Axis {
+fn axis_for(leads_mm: [Int]) -> Axis {
   low = min(-1, leads_mm.min() else 0)
   high = max(1, leads_mm.max() else 0)
   tick_mm = if high - low > 1200 { 400 } else { 200 }

@@ -1,3 +1,6 @@
+import ./sailors { first_flash }
+import ./stage { Cue }
+
 test "a spark that's left of a leftward mast is ahead of it" {
   answer = Answer { offset: -40, said: :left }
   expect dot(answer, :leftward, 5) == Dot { heading: :leftward, lead_mm: 200, looked_ahead: true }
@@ -15,4 +18,20 @@ test "the mast and every dot are on the axis" (leads: List<i16>) {
   axis = axis_for(leads.map(lead => Int(lead)))
   expect 0.0 < axis.percent(0) < 100.0
   expect leads.all(lead => 0.0 <= axis.percent(lead) <= 100.0)
+}
+
+test "a level that's beyond every spark is still on the axis" {
+  var stood = Watch(:breeze)
+  while stood.reading() is none {
+    flash = first_flash(Cue { sea: :breeze, aims: stood.aims() })
+    letter = match flash.heading() {
+      :leftward => "LRRRRRRR"[stood.leftward.size]
+      :rightward => "RLLLLLLL"[stood.rightward.size]
+    }
+
+    stood.record(flash, if letter == 'L' { :left } else { :right })
+  }
+
+  expect stood.reading()?.lead_mm() == 625 and dots(stood).all(it => it.lead_mm < 600)
+  expect shared_axis([stood]).percent(625) <= 100.0
 }

@@ -21,7 +21,18 @@ fn dot(answer: Answer, heading: Heading, speed: Int) -> Dot {
 // The ends are in ticks from the mast.
 pub data Axis { tick_mm: Int, first: Int, last: Int }
 
+spec fn Axis.holds(self, lead_mm: Int) -> Bool { @first * @tick_mm <= lead_mm <= @last * @tick_mm }
+
 pub fn shared_axis(watches: [Watch]) -> Axis {
+  // Everything that the chart draws is on the axis.
+  claim every stood in watches {
+    every it in dots(stood) { result.holds(it.lead_mm) }
+  }
+
+  claim every stood in watches {
+    if stood.reading() is some(reading) { result.holds(reading.lead_mm()) }
+  }
+
   axis_for(watches.flat_map(stood => dots(stood).map(it => it.lead_mm)))
 }
 

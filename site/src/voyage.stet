@@ -105,6 +105,7 @@ pub fn Voyage.has_answers_to_lose(self) -> Bool {
   spec has_answers = any sea: Sea {
     any heading: Heading { not @answers(sea, heading).is_empty() }
   }
+
   claim result == (has_answers and @phase is not :landfall(_))
 
   if @phase is :landfall(_) { return false }

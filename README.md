@@ -75,7 +75,8 @@ reads about 100, and the margin that's shown to that eye holds about three times
 short as a level nears the widest offset. Once one reads 145 ms, a headline's figure comes with a
 warning that it may be more.
 
-The captions, chart and table are only tested.
+The chart's axis is proved to reach every spark and level. The rest of it, the captions and the table
+are only tested.
 
 ## What the brief left open
 

@@ -33,7 +33,9 @@ pub fn shared_axis(watches: [Watch]) -> Axis {
     if stood.reading() is some(reading) { result.holds(reading.lead_mm()) }
   }
 
-  axis_for(watches.flat_map(stood => dots(stood).map(it => it.lead_mm)))
+  sparks = watches.flat_map(stood => dots(stood).map(it => it.lead_mm))
+  levels = watches.filter_map(stood => stood.reading()?.lead_mm())
+  axis_for(sparks + levels)
 }
 
 // The axis always has the mast on it, with room on both sides.

@@ -94,6 +94,14 @@ test "no spark is spent while the tab is hidden" {
   expect sparks_done(tab) == 1
 }
 
+test "the first screen can read a log that has been edited to an absurd lead" {
+  tab = open_page()
+  log = `{"entries":[{"at":"2027-02-27T09:00:00Z","lead_ms":-9223372036854775808,"margin_ms":15}]}`
+  tab.store(:local, "logbook", log)
+  tab.reload()
+  expect tab.is_visible("The last voyage in the log found a lead of -9223372036854775808 ms.")
+}
+
 test "the page survives someone who presses things at random" {
   set_time_limit(120s)
   tab = open_page()

@@ -77,6 +77,8 @@ pub fn verdict_detail(found: Findings) -> Text {
 
 // The log's newest entry. It has no room for a margin, so a lead that's within one gets no figure.
 pub fn last_entry(entry: Entry) -> Text {
+  claim never panics  // A saved entry may hold any numbers.
+
   if entry.lead_ms.abs() <= entry.margin_ms {
     return "The last voyage in the log found no clear lead."
   }

@@ -79,7 +79,7 @@ pub fn verdict_detail(found: Findings) -> Text {
 pub fn last_entry(entry: Entry) -> Text {
   claim never panics  // A saved entry may hold any numbers.
 
-  if entry.lead_ms.abs() <= entry.margin_ms {
+  if i128(entry.lead_ms).abs() <= entry.margin_ms {
     return "The last voyage in the log found no clear lead."
   }
 

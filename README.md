@@ -62,7 +62,8 @@ experimental, and most say nothing about a call that panics.
   So a pause, a start over or a replayed storm doesn't reset that. Frozen frames are still pictures,
   and don't count.
 - Only tested: that the painted sparks are as far apart, across each of those three, that a live
-  spark's halo is at most a twentieth of the window's shorter side, and that sparks do keep coming.
+  spark's halo is at most a twentieth of the window's shorter side, that it lights nothing else, and
+  that sparks do keep coming.
 
 **The margin of error holds the true lead in at least nine voyages out of ten.** This is only tested,
 on 2,000 simulated voyages for each of seven eyes, and again on just those in which the margin is shown.

@@ -1,4 +1,4 @@
-import test_tabs { BrowserTab, css, wait }
+import test_tabs { BrowserTab, TestColor, css, wait }
 import ./estimate { Answer }
 import ./players {
   await_question, begin_first_watch, columns, is_lamp, is_spark, middle, open_page,
@@ -61,6 +61,35 @@ test "a pause on the frame that has a spark puts the spark out" {
   tab.press("escape")
   wait(70ms)
   expect not shows_spark(tab)
+}
+
+// The picture at every twelfth pixel, which is too close for a spark to fall between.
+fn sample_picture(tab: BrowserTab) -> List<(Int, Int, TestColor)> {
+  var samples = List<(Int, Int, TestColor)>()
+  for y in 1..520 by 12 {
+    for x in 2..400 by 12 {
+      samples.push((x, y, tab.color_at(css("#seascape"), F64(x), F64(y))))
+    }
+  }
+
+  samples
+}
+
+// A pause paints the same frame again, without its spark.
+test "a spark lights nothing beyond its halo, which is a twentieth of the window's width" {
+  set_time_limit(300s)
+  tab = open_page()
+  begin_first_watch(tab)
+  wait(1s)
+  _ = next_painted_gap(tab)
+  center = middle(columns(tab, css("#seascape"), 73.0, 165, 235, is_spark))
+  lit = sample_picture(tab)
+  tab.press("escape")
+  wait(70ms)
+  dark = sample_picture(tab)
+  changed = lit.filter(sample => not dark.has(sample))
+  expect not changed.is_empty()
+  for (x, y, _) in changed { expect F64(x).is_near(center, 11.0) and y is 62..=83 }
 }
 
 test "with reduced motion the ship stands still until a watch begins" {

@@ -9,8 +9,8 @@ with test_tabs
 
 const frame_ms = 50
 
-// When a spark was painted, and how many centimeters it was to the right of the lamp.
-data Sighting { at: Int, gap: F64 }
+// When a spark was painted, and how many centimeters it was to the right of the lamp and the star.
+data Sighting { at: Int, gap: F64, place: F64 }
 
 type Film { tab: BrowserTab, now: Int = 0, sightings: List<Sighting> = [] }
 
@@ -36,7 +36,7 @@ fn Film.take_frame(edit self) {
   hit = tried.first_where(x => is_halo(@tab.color_at(canvas, F64(x), 74.0))) else return
   spark = middle(columns(@tab, canvas, 74.0, hit - 14, hit + 15, is_halo))
   lamp = middle(columns(@tab, canvas, 81.0, hit - 35, hit + 36, is_lamp))
-  @sightings.push(Sighting { at: @now, gap: 2.0 * (spark - lamp) })
+  @sightings.push(Sighting { at: @now, gap: 2.0 * (spark - lamp), place: 2.0 * (spark - 200.0) })
 }
 
 fn Film.roll_until(edit self, is_done: fn(Film) -> Bool) {
@@ -108,6 +108,23 @@ test "a painted spark that's followed by a stall can't be answered, and the next
   film.roll_for(400)
   tab.press("left")
   expect sparks_done(tab) == 1
+}
+
+test "sparks fall both short of the star and beyond it" {
+  set_time_limit(300s)
+  tab = open_page()
+  var film = Film(tab, Clock.now()), past_star = List<F64>()
+  begin_first_watch(tab)
+  for round in 0..8 {
+    film.roll_to_spark()
+    sign = if tab.name_of(css("#seascape")).ends_with("leftward") { -1.0 } else { 1.0 }
+    past_star.push(sign * film.sightings[round].place)
+    wait(500ms)
+    tab.press("down")
+    wait(500ms)
+  }
+
+  expect past_star.any(cm => cm < -4.0) and past_star.any(cm => cm > 4.0)
 }
 
 // The gaps that the frozen frames' captions give, in centimeters to the right of the lamp.

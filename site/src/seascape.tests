@@ -1,7 +1,7 @@
 import test_tabs { BrowserTab, TestColor, css, wait }
 import ./estimate { Answer }
 import ./players {
-  await_question, begin_first_watch, columns, is_lamp, is_spark, middle, open_page,
+  await_question, begin_first_watch, columns, is_lamp, is_spark, middle, open_page, sparks_done,
 }
 
 with test_tabs
@@ -12,6 +12,22 @@ test "the pole star shines in a dark sky" {
   wait(100ms)
   expect tab.color_at(css("#seascape"), 200.0, 49.0).r > 240
   expect tab.color_at(css("#seascape"), 220.0, 49.0).r < 20
+}
+
+// In a wide window the ship stands aside for a briefing, and sliding would add to the mast's speed.
+test "the star holds still in the middle from before a watch's first spark" {
+  set_time_limit(120s)
+  tab = open_page()
+  tab.resize(800, 520)
+  begin_first_watch(tab)
+  wait(1400ms)
+  for step in 0..40 {
+    expect tab.color_at(css("#seascape"), 400.0, 49.0).r > 240
+    wait(200ms)
+    if step % 10 == 9 { tab.press("left") }
+  }
+
+  expect sparks_done(tab) >= 2
 }
 
 // This looks for the spark's halo, which is too wide to fall between the pixels that are tried.

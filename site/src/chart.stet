@@ -28,7 +28,7 @@ pub view Chart(watches: List<Watch>) {
 }
 
 view Strip(stood: Watch, axis: Axis) {
-  lead_mm = stood.reading()?.lead_mm() else return
+  lead_mm = stood.reading()?.lead_mm() else panic("only finished watches are charted")
 
   <div
     class="strip"

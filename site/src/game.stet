@@ -30,7 +30,7 @@ pub fn answer(said: Side) {
 }
 
 fn write_log() {
-  found = findings.of(@trip.finished) else return
+  found = findings.of(@trip.finished) else panic("the log is written after the watches")
   now = Clock.now()
   @log.change(book => book.record(found, now))
 }

@@ -1,5 +1,9 @@
-import test_tabs { BrowserTab, css, wait }
-import ./players { await_landfall, columns, is_lamp, is_spark, middle, open_page, stand_watches }
+import json
+import test_tabs { BrowserTab, becomes_true, css, wait }
+import ./logbook { Logbook }
+import ./players {
+  await_landfall, columns, is_lamp, is_spark, middle, open_page, sparks_done, stand_watches,
+}
 import ./sailors { Eye }
 
 with test_tabs
@@ -141,4 +145,46 @@ test "someone who only ever says left is given no lead" {
   expect tab.count(css(".report td", text: "0 cm")) == 3
   expect tab.stored(:local, "logbook") == earlier_log
   expect not tab.overflows_horizontally(css("html"))
+}
+
+const skip = "Skip to your reading"
+
+fn logged(tab: BrowserTab) -> List<(Int, Int)> {
+  saved = tab.stored(:local, "logbook") else return []
+  json.decode<Logbook>(saved).entries.map(entry => (entry.lead_ms, entry.margin_ms))
+}
+
+test "a storm that's too slow to have sparks can be skipped, for the whole reading" {
+  set_time_limit(300s)
+  tab = open_page()
+  stand_watches(tab, [Eye { lead: 60 }; 3])
+  tab.set_frame_rate(10)
+  tab.click("Ride it out")
+  wait(30s)
+  expect tab.is_visible("The storm") and sparks_done(tab) == 0
+  tab.click(skip)
+  expect tab.is_visible("Your eye runs 56 ms ahead of the world")
+  expect tab.count(css(".strip")) == 3 and tab.count(css(".report td")) == 18
+  expect tab.is_focused(css("h1", text: "The storm was skipped")) and tab.count(css(".frozen")) == 0
+  expect logged(tab) == [(56, 15)]
+}
+
+test "a skipped storm can still be watched, and a skipped replay leaves no frozen frames" {
+  set_time_limit(300s)
+  tab = open_page()
+  stand_watches(tab, [Eye { lead: 60 }; 3])
+  tab.click(skip)
+  expect tab.is_visible("The storm was skipped")
+  tab.click("Watch your storm")
+  await_landfall(tab)
+  details = tab.texts(css(".frozen small"))
+  expect details.size == 6 and details.count(detail => detail.contains("leftward")) == 3
+  expect not tab.is_visible("The storm was skipped")
+
+  tab.click("Watch a storm with no gaps")
+  expect becomes_true(20s, () => sparks_done(tab) == 2)
+  tab.click("Pause")
+  tab.click(skip)
+  expect tab.is_visible("The storm was skipped") and tab.count(css(".frozen")) == 0
+  expect tab.is_visible("Your eye runs 56 ms ahead of the world") and logged(tab) == [(56, 15)]
 }

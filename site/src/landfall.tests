@@ -188,3 +188,22 @@ test "a skipped storm can still be watched, and a skipped replay leaves no froze
   expect tab.is_visible("The storm was skipped") and tab.count(css(".frozen")) == 0
   expect tab.is_visible("Your eye runs 56 ms ahead of the world") and logged(tab) == [(56, 15)]
 }
+
+test "from any point in any storm, at any frame rate, one press brings back the same reading" {
+  set_time_limit(600s)
+  tab = sail([Eye { lead: 60 }; 3])
+  (reading, log) = (tab.texts(css(".report")), logged(tab))
+  for storm in ["Watch your storm", "Watch a storm with no gaps"] {
+    for (frame_rate, time) in [(15, 0s), (15, 6s), (12, 6s), (1, 60s)] {
+      for is_paused in [false, true] {
+        tab.set_frame_rate(frame_rate)
+        tab.click(css("button", showing: storm))
+        wait(time)
+        if is_paused { tab.click("Pause") }
+        tab.click(skip)
+        expect tab.texts(css(".report")) == reading and logged(tab) == log
+        expect tab.count(css(".frozen")) == 0
+      }
+    }
+  }
+}

@@ -56,6 +56,14 @@ experimental, and most say nothing about a call that panics.
 - Only tested: that a real lead is found, which for a sharp eye is to within 16 ms in each watch, and
   that the page shows and logs the findings of the voyage that was just sailed.
 
+**Once the three watches are stood, the reading can always be reached, and no storm changes it.**
+- Proved: from then on, skipping the storm leads straight to the last screen, paused or not, and
+  nothing in the voyage changes the watches that the reading is made from.
+- Proved: the last screen holds the frames of one finished storm, three each way, or after a skip
+  none at all.
+- Only tested: that "Skip to your reading" is on the warning and in every storm, however slow the
+  picture is, and that a voyage is logged just once.
+
 **Sparks stay small and well separated in time.**
 - Proved: any two sparks that a stage makes are at least 1.5 seconds apart, so none lasts for two
   frames. The page makes just one stage, and gives it the browser's frame times, to the millisecond.

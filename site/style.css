@@ -133,6 +133,7 @@ button.primary:hover { background: #ffd697; }
 
 .deck p { grid-area: prompt; text-align: center; color: var(--faint-ink); font-size: 1rem; }
 .deck.asking p { color: var(--ink); }
+.deck footer { grid-area: middle; display: flex; flex-direction: column; align-items: center; gap: 0.4rem; }
 .deck .ghost { grid-area: middle; justify-self: center; color: var(--faint-ink); }
 
 .deck .side {

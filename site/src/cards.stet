@@ -1,4 +1,5 @@
 // What there is to read before and between the watches.
+import ./deck { SkipStorm }
 import ./frozen { FrozenFrame }
 import ./game
 import ./history { LastVoyage }
@@ -93,6 +94,7 @@ pub view StormWarning() {
     </p>
     <footer>
       <button class="primary" autofocus on.click={game.proceed()}>"Ride it out"</button>
+      <SkipStorm/>
     </footer>
     <small>"Afterward you’ll see the very same frames, frozen."</small>
   </Card>

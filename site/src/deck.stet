@@ -50,8 +50,15 @@ pub view Question() {
 pub view StormCaption() {
   <section class="deck">
     <p role="status">{prompt()}</p>
-    if game.trip.is_paused { <StartOver/> }
+    <footer>
+      if game.trip.is_paused { <StartOver/> }
+      <SkipStorm/>
+    </footer>
   </section>
+}
+
+pub view SkipStorm() {
+  <button class="ghost" on.click={game.skip_storm()}>"Skip to your reading"</button>
 }
 
 view StartOver() {

@@ -20,6 +20,7 @@ pub fn skip_practice() { @trip.skip_practice() }
 pub fn pass() { @trip.pass() }
 pub fn toggle_pause() { @trip.toggle_pause() }
 pub fn raise_storm(kind: Kind) { @trip.raise_storm(kind) }
+pub fn skip_storm() { @trip.skip_storm() }
 pub fn start_over() { @trip = Voyage() }
 
 pub fn answer(said: Side) {

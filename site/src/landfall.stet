@@ -7,11 +7,11 @@ import ./report { Report }
 import ./storm { Storm }
 import ./wording
 
-pub view Landfall(past: Storm) {
+pub view Landfall(past: Storm?) {
   live found = findings.of(game.trip.finished)
 
   <article class="landfall">
-    <FrozenStorm past={past}/>
+    if past is some(watched) { <FrozenStorm past={watched}/> } else { <SkippedStorm/> }
     if @found is some(found) { <Report watches={game.trip.finished} found={found}/> }
     <History/>
     <footer><button class="primary" on.click={game.start_over()}>"Sail again"</button></footer>
@@ -34,10 +34,25 @@ view FrozenStorm(past: Storm) {
     <div class="frames">
       for index, flash in past.flashes key index { <FrozenFrame flash={flash} weather={1.0}/> }
     </div>
-    <footer>
-      <button class="primary" on.click={Window.scroll_to("reading")}>"See your reading"</button>
-      <button on.click={game.raise_storm(:fitted)}>"Watch your storm again"</button>
-      <button on.click={game.raise_storm(:level)}>"Watch a storm with no gaps"</button>
-    </footer>
+    <Choices own_storm_label="Watch your storm again"/>
   </section>
+}
+
+view SkippedStorm() {
+  <section>
+    <hgroup>
+      <p class="kicker">"The storm"</p>
+      <h1 tabindex="-1" autofocus>"The storm was skipped"</h1>
+    </hgroup>
+    <p>"Watch one to its end to see its frames frozen. That won’t change your reading."</p>
+    <Choices own_storm_label="Watch your storm"/>
+  </section>
+}
+
+view Choices(own_storm_label: Str) {
+  <footer>
+    <button class="primary" on.click={Window.scroll_to("reading")}>"See your reading"</button>
+    <button on.click={game.raise_storm(:fitted)}>{own_storm_label}</button>
+    <button on.click={game.raise_storm(:level)}>"Watch a storm with no gaps"</button>
+  </footer>
 }

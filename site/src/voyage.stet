@@ -16,7 +16,8 @@ pub type Phase =
   | watch(Watch)
   | storm_warning
   | storm(Storm)
-  | landfall(Storm)
+  // The storm that has just been watched to its end, or none if it was skipped.
+  | landfall(Storm?)
 
 pub type Voyage {
   pub readonly phase: Phase = :welcome,
@@ -40,6 +41,8 @@ pub type Voyage {
   // Only a press changes the record, and only a frame brings a spark or a question.
   claim every method except [answer, count_answer] { has_same_answers(self, old self) }
   claim every method except [see] { @lookout is :resting(_) or identical(@lookout, old @lookout) }
+  // The reading is made from the three watches, so once they're stood nothing changes it.
+  claim every method { old @finished.size < 3 or @finished == old @finished }
   // Only a frame adds to a storm's frames.
   claim every method except [see] {
     @storm_frames().is_empty() or @storm_frames() == old @storm_frames()
@@ -51,9 +54,9 @@ spec fn comes_after(phase: Phase, finished: [Watch]) -> Bool {
     :welcome | :instructions | :practice(_) | :lesson(_) => finished.is_empty()
     :briefing(sea) => Int(sea) == finished.size
     :watch(stood) => Int(stood.sea) == finished.size and stood.answered() < 16
-    :storm_warning => finished.size == 3
+    :storm_warning | :landfall(none) => finished.size == 3
     :storm(raging) => is_from_gale(raging, finished)
-    :landfall(past) => is_from_gale(past, finished) and past.is_over()
+    :landfall(some(past)) => is_from_gale(past, finished) and past.is_over()
   }
 }
 
@@ -80,7 +83,7 @@ spec fn has_same_answers(after: Voyage, before: Voyage) -> Bool {
 }
 
 spec fn Voyage.storm_frames(self) -> [Flash] {
-  if @phase is :storm(raging) | :landfall(raging) { raging.flashes } else { [] }
+  if @phase is :storm(raging) | :landfall(some(raging)) { raging.flashes } else { [] }
 }
 
 pub fn Voyage.new() -> Voyage { Voyage {} }
@@ -202,6 +205,19 @@ pub fn Voyage.raise_storm(edit self, kind: Kind) {
   @enter(:storm(Storm(kind, reading)))
 }
 
+// This waits for no frame, since a picture that stutters can hold up a storm for ever.
+pub fn Voyage.skip_storm(edit self) {
+  // Once the three watches are stood, the last screen is never more than this one step away.
+  claim (@phase is :landfall(_)) == (old @finished.size == 3)
+  claim if old @phase is :storm_warning | :storm(_) {
+    @phase is :landfall(none) and not @is_paused
+  } else {
+    identical(self, old self)
+  }
+
+  if @phase is :storm_warning | :storm(_) { @enter(:landfall(none)) }
+}
+
 pub fn Voyage.answer(edit self, said: Side) {
   // Pressing a button early, or twice, does nothing.
   claim if not old @is_asking() { identical(self, old self) }
@@ -273,7 +289,7 @@ fn Voyage.enter(edit self, take phase: Phase) {
   proved require comes_after(phase, @finished) and @phase is not :watch(_)
   proved require if phase is :watch(stood) { stood.answered() == 0 }
   proved require if phase is :storm(raging) { raging.flashes.is_empty() }
-  proved require if phase is :landfall(past) { past.flashes == @storm_frames() }
+  proved require if phase is :landfall(some(past)) { past.flashes == @storm_frames() }
 
   self = Voyage { phase, finished: @finished }
 }

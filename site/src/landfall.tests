@@ -207,3 +207,13 @@ test "from any point in any storm, at any frame rate, one press brings back the 
     }
   }
 }
+
+test "a lead that can't be told from none isn't said to keep pace" {
+  set_time_limit(300s)
+  tab = open_page()
+  stand_watches(tab, [Eye {}; 3])
+  tab.click(skip)
+  expect tab.texts(css(".report h2")) == ["No clear lead this time"]
+  expect tab.has_text(css(".report > p"), "Your lead came to 0 ms, give or take 10 ms")
+  expect not tab.screen().contains("keeps pace")
+}

@@ -1,3 +1,4 @@
+import ./logbook { Logbook }
 import ./sailors { first_flash }
 import ./stage { Aims, Cue }
 
@@ -49,4 +50,21 @@ test "the first screen gives no figure for a lead that's within its margin" {
     "The last voyage in the log found no clear lead.",
     "The last voyage in the log found a lead of -13 ms.",
   ]
+}
+
+// A voyage that was read is told of twice: on its last screen, and from the log on the next first
+// one.
+test "the headline and the first screen agree on whether a lead was found" (
+  lead_ms: i8,
+  margin_ms: u8,
+  is_at_limit: Bool,
+) {
+  found = Findings { lead_ms, margin_ms: margin_ms % 41, bias_ms: 0, is_at_limit }
+  var book = Logbook {}
+  book.record(found, Moment.epoch())
+  is_clear = found.lead_ms.abs() > found.margin_ms
+  for said in [verdict_headline(found), last_entry(book.entries[0])] {
+    expect said.lower_ascii().contains("no clear lead") == not is_clear
+    expect said.contains("{found.lead_ms.abs()} ms") == is_clear
+  }
 }

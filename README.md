@@ -97,7 +97,7 @@ are only tested.
 - Fast screens are drawn at no more than 100 frames a second, so that a spark isn't too brief to see.
 - The storm uses the gale's speed and the offsets found in it. It can be watched again, or with no gaps.
 - Answers that are too one-sided, or have a margin over 40 ms, get no headline figure. A lead that's
-  within its margin is reported as keeping pace, and the first screen gives no figure for it.
+  within its margin gets "No clear lead this time", and the first screen gives no figure for it.
 - Answers are too one-sided if 14 of a watch's 16 are alike, or the mean liking is 100 ms or more.
 - The margin is wider for levels that are far from the mast, since the search pulls those toward zero.
   One that comes to between 30 and 40 ms is given as 40.

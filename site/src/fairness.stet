@@ -27,7 +27,7 @@ pub proof fn preference_gets_no_headline_figure(watches: [Watch], found: Finding
   require shows_only_preference(watches, found)
 
   spec headline = wording.verdict_headline(found)
-  claim headline == "Your eye keeps pace with the world"
+  claim headline == "No clear lead this time"
     or headline == "Your answers were too one-sided to read"
     or headline == "Your answers were too mixed to read"
 

@@ -37,7 +37,7 @@ pub fn verdict_headline(found: Findings) -> Text {
 
   // No other headline has a figure, or says ahead or behind.
   claim if found.verdict() is not :ahead | :behind {
-    result == "Your eye keeps pace with the world"
+    result == "No clear lead this time"
       or result == "Your answers were too one-sided to read"
       or result == "Your answers were too mixed to read"
   }
@@ -45,7 +45,7 @@ pub fn verdict_headline(found: Findings) -> Text {
   match found.verdict() {
     :ahead => "Your eye runs {found.lead_ms} ms ahead of the world"
     :behind => "Your eye runs {-found.lead_ms} ms behind the world"
-    :level => "Your eye keeps pace with the world"
+    :level => "No clear lead this time"
     :one_sided => "Your answers were too one-sided to read"
     :mixed => "Your answers were too mixed to read"
   }

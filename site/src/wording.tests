@@ -32,7 +32,7 @@ test "a verdict's words carry its figures" {
   expect verdict_detail(behind).contains("been 30 ms earlier, give or take 12 ms. That’s")
   expect bias_note(behind) == "You showed no clear liking."
 
-  expect verdict_headline(Findings { ..ahead, lead_ms: 12 }) == "Your eye keeps pace with the world"
+  expect verdict_headline(Findings { ..ahead, lead_ms: 12 }) == "No clear lead this time"
   expect verdict_headline(Findings { ..ahead, margin_ms: 41 })
     == "Your answers were too mixed to read"
 }

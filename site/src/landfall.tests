@@ -1,8 +1,10 @@
 import json
+import random
 import test_tabs { BrowserTab, becomes_true, css, wait }
 import ./logbook { Logbook }
 import ./players {
-  await_landfall, columns, is_lamp, is_spark, middle, open_page, sparks_done, stand_watches,
+  answer_watches, await_landfall, columns, is_lamp, is_spark, middle, open_page, sparks_done,
+  stand_watches,
 }
 import ./sailors { Eye }
 
@@ -216,4 +218,53 @@ test "a lead that can't be told from none isn't said to keep pace" {
   expect tab.texts(css(".report h2")) == ["No clear lead this time"]
   expect tab.has_text(css(".report > p"), "Your lead came to 0 ms, give or take 10 ms")
   expect not tab.screen().contains("keeps pace")
+}
+
+test "answers that were too one-sided get only a storm with no gaps, and are told why" {
+  set_time_limit(300s)
+  tab = open_page()
+  answer_watches(tab, false, (_, _, _) => :left)
+  for words in ["too one-sided", "the storm has no gaps"] {
+    expect tab.has_text(css(".story"), words)
+  }
+
+  tab.click("Ride it out")
+  await_landfall(tab)
+  expect tab.texts(css(".frozen strong")) == List.filled(6, "Level with the mast")
+  expect tab.texts(css(".report h2")) == ["Your answers were too one-sided to read"]
+  offered: List<Text> = ["See your reading", "Watch a storm with no gaps", "Sail again"]
+  expect tab.texts(css("footer button")) == offered and logged(tab).is_empty()
+  tab.click("Watch a storm with no gaps")
+  tab.click(skip)
+  expect tab.texts(css("footer button")) == offered
+}
+
+fn check_rough_guess(tab: BrowserTab) {
+  expect tab.screen().contains("a rough guess")
+  for promise in ["fitted to your eye", "would look attached"] {
+    expect not tab.screen().contains(promise)
+  }
+}
+
+test "a guesser's storm has the gale's offsets, and calls them a rough guess" {
+  set_time_limit(300s)
+  tab = open_page()
+  answer_watches(tab, false, (index, heading, offset) => {
+    var rng = random.new(1000 * (2 * index + Int(heading) + 1) + offset)
+    if rng.chance(0.5) { :left } else { :right }
+  })
+
+  check_rough_guess(tab)
+  tab.click("Ride it out")
+  await_landfall(tab)
+  expect tab.texts(css(".report h2")) == ["Your answers were too mixed to read"]
+  check_rough_guess(tab)
+  [.., leftward, rightward, _, _] = tab.texts(css(".report td")) else panic("there's no table")
+  gale = ["Sweeping leftward, {leftward} apart", "Sweeping rightward, {rightward} apart"]
+  expect tab.texts(css(".frozen small")).sorted()
+    == gale.flat_map(detail => [detail.replace("-", ""); 3])
+
+  tab.click("Watch your storm again")
+  await_landfall(tab)
+  check_rough_guess(tab)
 }

@@ -1,7 +1,8 @@
 // Steps that the page tests share.
 import test_tabs { BrowserTab, TestColor, becomes_true, css, open_tab, role }
-import ./estimate { Answer }
+import ./estimate { Answer, Side }
 import ./sailors { Eye }
+import ./swing { Heading }
 
 pub const question = "Which side of the lamp was the spark?"
 
@@ -52,12 +53,15 @@ fn let_spark_go(tab: BrowserTab, keys: [Str]) {
   for key in keys { tab.press(key) }
 }
 
+pub fn stand_watches(tab: BrowserTab, eyes: [Eye; 3], is_distracted: Bool = false) {
+  answer_watches(tab, is_distracted, (index, heading, offset) => eyes[index].judge(heading, offset))
+}
+
 // Stands all three watches. The page doesn't say where a spark was, so this follows the search
 // that places them. A distracted player also lets two sparks go in each watch.
-pub fn stand_watches(tab: BrowserTab, eyes: [Eye; 3], is_distracted: Bool = false) {
+pub fn answer_watches(tab: BrowserTab, is_distracted: Bool, judge: fn(Int, Heading, Int) -> Side) {
   skip_to_watches(tab)
-  for index, eye in eyes {
-    speed = [3, 5, 7][index]
+  for index, speed in [3, 5, 7] {
     expect tab.is_visible("Watch {index + 1} of 3")
     expect tab.is_visible("16 sparks, with the masthead passing at {speed} m/s.")
     tab.click("Take the watch")
@@ -69,7 +73,7 @@ pub fn stand_watches(tab: BrowserTab, eyes: [Eye; 3], is_distracted: Bool = fals
       is_leftward = tab.name_of(css("#seascape")).ends_with("leftward")
       edit answers = if is_leftward { leftward } else { rightward }
       offset = estimate.next_offset(answers)
-      said = eye.judge(if is_leftward { :leftward } else { :rightward }, offset)
+      said = judge(index, if is_leftward { :leftward } else { :rightward }, offset)
       answers.push(Answer { offset, said })
       tab.press(said.name)
     }

@@ -1,5 +1,6 @@
 // The whole visit, from the first screen to the last.
 import ./estimate { Answer, Side }
+import ./findings
 import ./lookout { Lookout, rest_ms, settle_ms }
 import ./practice { Lesson, Round }
 import ./stage { Aims, Cue, Flash, Frame }
@@ -32,6 +33,7 @@ pub type Voyage {
   // The watches are stood once each, from the swell to the gale.
   claim every i in 0..@finished.size { Int(@finished[i].sea) == i }
   claim comes_after(@phase, @finished)
+  claim if @phase is :storm(raging) | :landfall(some(raging)) { is_earned(raging.kind, @finished) }
   // No spark is awaited or held during a pause, or while there's something to read.
   claim if @is_paused or not @is_underway() { @lookout is :resting(_) }
   claim if @phase is :storm(_) { @lookout is not :asking(_) }
@@ -64,6 +66,15 @@ spec fn is_from_gale(raging: Storm, finished: [Watch]) -> Bool {
   finished.size == 3
     and raging.reading.sea == :gale
     and finished[2].reading() == some(raging.reading)
+}
+
+// A storm only passes for fitted if the answers were read, and one-sided answers give it no gaps.
+spec fn is_earned(kind: Kind, finished: [Watch]) -> Bool {
+  findings.of(finished) is some(found) and match found.verdict() {
+    :one_sided => kind == :level
+    :mixed => kind != :fitted
+    :ahead | :behind | :level => true
+  }
 }
 
 // The record: the answers that count so far, for one sea and direction.

@@ -56,6 +56,13 @@ experimental, and most say nothing about a call that panics.
 - Only tested: that a real lead is found, which for a sharp eye is to within 16 ms in each watch, and
   that the page shows and logs the findings of the voyage that was just sailed.
 
+**A storm claims no fit that it hasn't got.**
+- Proved: the storm that follows the watches is a fitted one just when the answers were read. After
+  answers that are too mixed it has the same offsets, as a rough guess. After answers that are too
+  one-sided, no storm has gaps.
+- Only tested: the words that say so, on its warning and over its frozen frames, and which storms
+  the last screen offers.
+
 **Once the three watches are stood, the reading can always be reached, and no storm changes it.**
 - Proved: from then on, skipping the storm leads straight to the last screen, paused or not, and
   nothing in the voyage changes the watches that the reading is made from.
@@ -95,7 +102,8 @@ are only tested.
   another takes its place. So it's the counted sparks that are equal in each direction. A device
   that can't draw 13 frames a second gets no sparks, and is told that the picture stuttered.
 - Fast screens are drawn at no more than 100 frames a second, so that a spark isn't too brief to see.
-- The storm uses the gale's speed and the offsets found in it. It can be watched again, or with no gaps.
+- The storm uses the gale's speed and the offsets found in it, unless the answers were too one-sided.
+  It can be skipped, watched again, or watched with no gaps.
 - Answers that are too one-sided, or have a margin over 40 ms, get no headline figure. A lead that's
   within its margin gets "No clear lead this time", and the first screen gives no figure for it.
 - Answers are too one-sided if 14 of a watch's 16 are alike, or the mean liking is 100 ms or more.

@@ -6,6 +6,7 @@ import ./history { LastVoyage }
 import ./practice { Lesson }
 import ./swing { Sea }
 import ./watch { sparks_each_way }
+import ./wording
 
 view Card(kicker: Str, title: Str, children: view()) {
   <section class="story">
@@ -89,8 +90,8 @@ pub view Briefing(sea: Sea) {
 pub view StormWarning() {
   <Card kicker="No more questions" title="Here comes the storm">
     <p>
-      "These sparks have been fitted to your eye. Look at the star as before, and see whether the "
-      "fire seems to sit on the masthead."
+      {wording.storm_warning(game.trip.own_storm())}
+      " Look at the star as before, and see whether the fire seems to sit on the masthead."
     </p>
     <footer>
       <button class="primary" autofocus on.click={game.proceed()}>"Ride it out"</button>

@@ -26,10 +26,7 @@ view FrozenStorm(past: Storm) {
     </hgroup>
     <p>
       "These are the very frames that you just saw, from close up. "
-      match past.kind {
-        :fitted => "Each spark was put where your answers in the gale said that it would look attached."
-        :level => "Nothing was fitted to you this time. If a spark seemed to trail, that gap was your own."
-      }
+      {wording.storm_placing(past.kind)}
     </p>
     <div class="frames">
       for index, flash in past.flashes key index { <FrozenFrame flash={flash} weather={1.0}/> }
@@ -50,9 +47,13 @@ view SkippedStorm() {
 }
 
 view Choices(own_storm_label: Str) {
+  live own_storm = game.trip.own_storm()
+
   <footer>
     <button class="primary" on.click={Window.scroll_to("reading")}>"See your reading"</button>
-    <button on.click={game.raise_storm(:fitted)}>{own_storm_label}</button>
+    if @own_storm != :level {
+      <button on.click={game.raise_storm(@own_storm)}>{own_storm_label}</button>
+    }
     <button on.click={game.raise_storm(:level)}>"Watch a storm with no gaps"</button>
   </footer>
 }

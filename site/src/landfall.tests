@@ -142,7 +142,7 @@ test "someone who only ever says left is given no lead" {
   set_time_limit(300s)
   tab = sail([Eye { bias: 1000 }; 3])
   expect tab.is_visible("Your answers were too one-sided to read")
-  expect tab.is_visible("Here is where the sparks really were")
+  expect tab.is_visible("Every spark was level with the mast")
   expect tab.has_text(css(".report"), "You leaned toward “left”")
   expect tab.count(css(".report td", text: "0 cm")) == 3
   expect tab.stored(:local, "logbook") == earlier_log
@@ -161,6 +161,7 @@ test "a storm that's too slow to have sparks can be skipped, for the whole readi
   tab = open_page()
   stand_watches(tab, [Eye { lead: 60 }; 3])
   tab.set_frame_rate(10)
+  expect tab.has_text(css(".story"), "These sparks have been fitted to your eye. Look at the star")
   tab.click("Ride it out")
   wait(30s)
   expect tab.is_visible("The storm") and sparks_done(tab) == 0
@@ -181,6 +182,7 @@ test "a skipped storm can still be watched, and a skipped replay leaves no froze
   await_landfall(tab)
   details = tab.texts(css(".frozen small"))
   expect details.size == 6 and details.count(detail => detail.contains("leftward")) == 3
+  expect tab.screen().contains("would look attached") and not tab.screen().contains("rough guess")
   expect not tab.is_visible("The storm was skipped")
 
   tab.click("Watch a storm with no gaps")

@@ -5,8 +5,9 @@ import ./watch { Reading, is_due }
 
 pub const storm_sparks_each_way = 3
 
-// A fitted storm uses the offsets that looked level. A level one has none, for comparison.
-pub type Kind = fitted | level
+// A fitted storm uses the offsets that looked level. So does a rough one, but those came from
+// answers that were too mixed to trust. A level one has none.
+pub type Kind = fitted | rough | level
 
 pub type Storm {
   pub readonly kind: Kind,
@@ -21,7 +22,7 @@ pub type Storm {
 spec fn is_fitted(flash: Flash, kind: Kind, reading: Reading) -> Bool {
   swing = flash.frame.swing
   offset = if swing.heading == :leftward { reading.leftward } else { reading.rightward }
-  gap = if kind == :fitted { offset * reading.sea.speed } else { 0 }
+  gap = if kind == :level { 0 } else { offset * reading.sea.speed }
   swing.sea == reading.sea and flash.frame.spark == some(swing.masthead() + gap)
 }
 
@@ -38,16 +39,16 @@ fn Storm.wants(self, heading: Heading) -> Bool {
 
 pub fn Storm.aims(self) -> Aims {
   claim if result.leftward is some(offset) {
-    offset == (if @kind == :fitted { @reading.leftward } else { 0 })
+    offset == (if @kind == :level { 0 } else { @reading.leftward })
   }
 
   claim if result.rightward is some(offset) {
-    offset == (if @kind == :fitted { @reading.rightward } else { 0 })
+    offset == (if @kind == :level { 0 } else { @reading.rightward })
   }
 
   claim (result.leftward is none and result.rightward is none) == @is_over()
 
-  used = if @kind == :fitted { @reading } else { Reading { ..@reading, leftward: 0, rightward: 0 } }
+  used = if @kind == :level { Reading { ..@reading, leftward: 0, rightward: 0 } } else { @reading }
   Aims {
     leftward: if @wants(:leftward) { used.leftward } else { none },
     rightward: if @wants(:rightward) { used.rightward } else { none },

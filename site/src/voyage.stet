@@ -196,7 +196,7 @@ pub fn Voyage.proceed(edit self) {
     :lesson(taught) =>
       @enter(if taught.next_round() is some(round) { :practice(round) } else { :briefing(:swell) })
     :briefing(sea) => @enter(:watch(Watch(sea)))
-    :storm_warning => @raise_storm(:fitted)
+    :storm_warning => @raise_storm(@own_storm())
     :practice(_) | :watch(_) | :storm(_) | :landfall(_) => {}
   }
 }
@@ -205,13 +205,30 @@ pub fn Voyage.skip_practice(edit self) {
   if @phase is :instructions | :lesson(_) { @enter(:briefing(:swell)) }
 }
 
+// The storm that follows the watches. The only other that may be watched is the level one.
+pub fn Voyage.own_storm(self) -> Kind {
+  // It's as good a fit as the answers have earned, and no worse.
+  claim is_earned(result, @finished)
+  claim (result == :fitted) == is_earned(:fitted, @finished)
+  claim (result == :level) == not is_earned(:rough, @finished)
+
+  found = findings.of(@finished) else panic("a storm comes after the watches")
+  match found.verdict() {
+    :ahead | :behind | :level => :fitted
+    :mixed => :rough
+    :one_sided => :level
+  }
+}
+
 // The storm has the last watch's sea, since that's the speed at which its offsets were found.
 pub fn Voyage.raise_storm(edit self, kind: Kind) {
-  claim if old @phase is :storm_warning | :landfall(_) {
+  claim if old @phase is :storm_warning | :landfall(_)
+      and (kind == :level or kind == old @own_storm()) {
     @phase is :storm(raging) and raging.kind == kind and raging.flashes.is_empty()
   }
 
   if @phase is not :storm_warning | :landfall(_) { return }
+  if kind != @own_storm() and kind != :level { return }
   reading = @finished.last()?.reading() else panic("a storm comes after the watches")
   @enter(:storm(Storm(kind, reading)))
 }
@@ -301,6 +318,9 @@ fn Voyage.enter(edit self, take phase: Phase) {
   proved require if phase is :watch(stood) { stood.answered() == 0 }
   proved require if phase is :storm(raging) { raging.flashes.is_empty() }
   proved require if phase is :landfall(some(past)) { past.flashes == @storm_frames() }
+  proved require if phase is :storm(raging) | :landfall(some(raging)) {
+    is_earned(raging.kind, @finished)
+  }
 
   self = Voyage { phase, finished: @finished }
 }

@@ -2,6 +2,7 @@
 import ./findings { Findings }
 import ./logbook { Entry }
 import ./stage { Flash }
+import ./storm { Kind }
 
 // Rounds to the nearest, and a half away from zero.
 pub fn centimeters(mm: Int) -> Int {
@@ -17,6 +18,19 @@ pub fn gap_caption(flash: Flash) -> Text {
 pub fn gap_detail(flash: Flash) -> Text {
   sweep = "Sweeping {flash.heading().name}"
   if flash.gap == 0 { sweep } else { "{sweep}, {flash.offset().abs()} ms apart" }
+}
+
+// The storm that follows the watches is only a level one if the answers were too one-sided.
+pub table storm_warning(kind: Kind) -> Str {
+  :fitted => "These sparks have been fitted to your eye."
+  :rough  => "Your answers were too mixed to read, so where these sparks go is a rough guess."
+  :level  => "Your answers were too one-sided to read, so the storm has no gaps."
+}
+
+pub table storm_placing(kind: Kind) -> Str {
+  :fitted => "Each spark was put where your answers in the gale said that it would look attached."
+  :rough  => "Your answers were too mixed to read, so each spark’s place was a rough guess."
+  :level  => "Nothing was fitted to you this time. If a spark seemed to trail, that gap was your own."
 }
 
 pub fn storm_headline(flashes: [Flash]) -> Str {

@@ -94,6 +94,23 @@ test "no spark is spent while the tab is hidden" {
   expect sparks_done(tab) == 1
 }
 
+test "hiding the tab drops the question, and another spark comes by itself" {
+  set_time_limit(120s)
+  tab = open_page()
+  begin_first_watch(tab)
+  await_question(tab)
+  tab.press("left")
+  await_question(tab)
+  tab.hide()
+  wait(each(1s, 10m))
+  tab.show()
+  tab.press("left")
+  expect tab.texts(role(:status)) == ["Keep your eyes on the star."] and sparks_done(tab) == 1
+  await_question(tab)
+  tab.press("left")
+  expect sparks_done(tab) == 2
+}
+
 test "the first screen can read a log that has been edited to an absurd lead" {
   tab = open_page()
   log = `{"entries":[{"at":"2027-02-27T09:00:00Z","lead_ms":-9223372036854775808,"margin_ms":15}]}`

@@ -110,6 +110,39 @@ test "a painted spark that's followed by a stall can't be answered, and the next
   expect sparks_done(tab) == 1
 }
 
+// The player presses a key in every frame from their return until the next spark.
+test "no answer counts for a spark from before the tab was hidden, whenever and however briefly" {
+  set_time_limit(600s)
+  tab = open_page()
+  var film = Film(tab, Clock.now())
+  is_practice = each(false, true)
+  if is_practice {
+    for button in ["Come aboard", "Try a few"] { tab.click(button) }
+  } else {
+    begin_first_watch(tab)
+  }
+
+  film.roll_to_spark()
+  for (after_spark_ms, hidden) in [(0, 0ms), (100, 50ms), (150, 1s), (300, 0ms), (300, 10m)] {
+    film.roll_for(after_spark_ms)
+    tab.hide()
+    wait(hidden)
+    tab.show()
+    (returned, count) = (film.now, film.sightings.size)
+    film.roll_until(rolled => {
+      tab.press("left")
+      expect tab.is_visible("Keep your eyes on the star.") and sparks_done(tab) == 0
+      rolled.sightings.size > count
+    })
+
+    expect film.now - returned >= 1500
+  }
+
+  film.roll_for(400)
+  tab.press("left")
+  expect if is_practice { tab.is_visible("Practice 1 of 4") } else { sparks_done(tab) == 1 }
+}
+
 test "sparks fall both short of the star and beyond it" {
   set_time_limit(300s)
   tab = open_page()

@@ -29,9 +29,12 @@ experimental, and most say nothing about a call that panics.
 - Proved: an answer in a watch is kept once, with the side that was given and the sea, direction and
   exact offset of the last spark. An early, repeated or practice answer changes no record, and
   nothing else in a voyage does. A spark that's missed, paused over or stuttered is let go for good.
-- Proved: a storm keeps each spark's own frame, unless it's paused over or stuttered. Those frames
-  are in the gale, at the offset that the gale's watch found for their direction, or at no offset in
-  a storm with no gaps.
+- No answer counts for a spark that came before the tab was last hidden. It's proved that the voyage
+  lets the spark go once it's told. That the page tells it, however brief the hiding, is only tested,
+  and so is the 1.5 seconds that the player then has to find the star.
+- Proved: a storm keeps each spark's own frame, unless it's paused over, hidden or stuttered. Those
+  frames are in the gale, at the offset that the gale's watch found for their direction, or at no
+  offset in a storm with no gaps.
 - Checked on every frame, as the page runs: that a spark is one that the voyage had asked for. The
   last two proofs rest on that, and the frame loop would stop if it failed.
 - Only tested: that the painter puts the lamp and the spark where the frame says, both live and
@@ -101,6 +104,7 @@ are only tested.
 - A spark that's missed, paused over, or followed by a frame more than 80 ms late doesn't count, and
   another takes its place. So it's the counted sparks that are equal in each direction. A device
   that can't draw 13 frames a second gets no sparks, and is told that the picture stuttered.
+- Hiding the tab drops a spark as a pause does, in practice and the storm too, but needs no Resume.
 - Fast screens are drawn at no more than 100 frames a second, so that a spark isn't too brief to see.
 - The storm uses the gale's speed and the offsets found in it, unless the answers were too one-sided.
   It can be skipped, watched again, or watched with no gaps.

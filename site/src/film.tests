@@ -97,9 +97,9 @@ test "a painted spark that's followed by a stall can't be answered, and the next
   var film = Film(tab, Clock.now())
   begin_first_watch(tab)
   film.roll_to_spark()
-  tab.hide()
+  tab.set_frame_rate(10)
   wait(100ms)
-  tab.show()
+  tab.set_frame_rate(1000 / frame_ms)
   film.roll_for(400)
   tab.press("left")
   expect tab.is_visible("The picture stuttered. Waiting for a smooth pass.")

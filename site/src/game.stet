@@ -44,6 +44,14 @@ action acknowledge(said: Side) {
   @just_said = none
 }
 
+// This waits for the event itself, since a task that followed a var could miss a brief change.
+task drop_spark_when_hidden {
+  loop {
+    await Window.wait_for(["visibilitychange"])
+    @trip.look_away()
+  }
+}
+
 task ask_before_leaving {
   run while @trip.has_answers_to_lose()
 

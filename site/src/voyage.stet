@@ -5,7 +5,7 @@ import ./lookout { Lookout, rest_ms, settle_ms }
 import ./practice { Lesson, Round }
 import ./stage { Aims, Cue, Flash, Frame }
 import ./storm { Kind, Storm }
-import ./swing { Heading, Sea }
+import ./swing { Heading, Sea, longest_step_ms }
 import ./watch { Watch }
 
 pub type Phase =
@@ -310,6 +310,15 @@ pub fn Voyage.toggle_pause(edit self) {
 
   @is_paused = not @is_paused
   @lookout = :resting(settle_ms)
+}
+
+// Nor does it outlast a look at another tab. The first frame after that counts up to one step of
+// the time away, so the rest is longer by that much.
+pub fn Voyage.look_away(edit self) {
+  claim @lookout.flash() is none
+  claim identical(@phase, old @phase) and @is_paused == old @is_paused
+
+  @lookout = :resting(settle_ms + longest_step_ms)
 }
 
 // Only the finished watches are carried from one phase to the next.

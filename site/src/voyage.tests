@@ -120,6 +120,17 @@ test "a pause stops the ship and drops the question" {
   _ = ship.next_question()
 }
 
+test "after a look away the eye has 1.5 seconds to find the star, wherever the mast had got to" {
+  var ship = on_first_watch()
+  _ = ship.next_question()
+  for _ in 0..each(0..100) { ship.tick() }
+  ship.voyage.look_away()
+  ship.tick(600_000)
+  returned = ship.now
+  _ = ship.next_flash()
+  expect ship.now - returned >= 1500
+}
+
 fn Ship.ride_out(edit self, kind: Kind) -> Storm {
   @drawn.clear()
   @voyage.raise_storm(kind)
@@ -161,7 +172,7 @@ test "there's no storm before the watches are done" {
   expect ship.voyage.phase is :watch(_)
 }
 
-type Mishap = wait(u8) | question(Side) | press(Side) | pass | pause | proceed
+type Mishap = wait(u8) | question(Side) | press(Side) | pass | pause | look_away | proceed
 
 test "whatever happens on the way, the voyage can be finished" (mishaps: List<Mishap>) {
   var ship = on_first_watch()
@@ -175,6 +186,7 @@ test "whatever happens on the way, the voyage can be finished" (mishaps: List<Mi
       :press(said) => ship.voyage.answer(said)
       :pass => ship.voyage.pass()
       :pause => ship.voyage.toggle_pause()
+      :look_away => ship.voyage.look_away()
       :proceed => ship.voyage.proceed()
     }
   }

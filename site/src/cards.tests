@@ -41,3 +41,44 @@ test "a double tap on an answer doesn't press the lesson's button that appears u
   pointer.press_spot(tab, "Skip practice", 230.0, 736.0)
   expect tab.is_visible("Watch 1 of 3")
 }
+
+// Answers, and then presses every button on the screen that follows, since in some window any of
+// them may be under the answer. The last press begins in time, and ends too late for a double tap.
+fn Pointer.fumble(self, tab: BrowserTab, answer: Str, kicker: Str) {
+  await_question(tab)
+  @press(tab, answer, 20.0, 20.0)
+  buttons = tab.texts(css("button"))
+  for pause in [0ms, 150ms, 250ms] {
+    wait(pause)
+    for button in buttons {
+      @press(tab, button, 20.0, 20.0)
+      expect tab.is_visible(kicker)
+    }
+  }
+
+  @press(tab, buttons[buttons.size - 1], 20.0, 20.0, held: 600ms)
+  expect tab.is_visible(kicker) and tab.is_focused(buttons[0])
+  @press(tab, buttons[0], 20.0, 20.0)
+  expect not tab.is_visible(kicker)
+}
+
+test "nothing on a lesson, a briefing or the warning can be pressed within 400 ms of an answer" {
+  set_time_limit(300s)
+  (pointer, wide, high) = each((Pointer.mouse, 640, 360), (Pointer.finger, 320, 568))
+  tab = open_page()
+  tab.resize(wide, high)
+  for button in ["Come aboard", "Try a few"] { tab.click(button) }
+  for round in 1..=4 { pointer.fumble(tab, "Right", "Practice {round} of 4") }
+  wait(1s)
+  tab.click("Take the watch")
+  for kicker in ["Watch 2 of 3", "Watch 3 of 3", "No more questions"] {
+    for _ in 0..15 {
+      await_question(tab)
+      tab.press("left")
+    }
+
+    pointer.fumble(tab, "Left", kicker)
+  }
+
+  expect tab.is_visible("The storm")
+}

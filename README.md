@@ -105,6 +105,9 @@ are only tested.
   another takes its place. So it's the counted sparks that are equal in each direction. A device
   that can't draw 13 frames a second gets no sparks, and is told that the picture stuttered.
 - Hiding the tab drops a spark as a pause does, in practice and the storm too, but needs no Resume.
+- After an answer is tapped or clicked, a tap or click that begins within 400 ms presses nothing on
+  the screen that follows. Keys aren't held back. Stet's runtime also drops a second tap in the same
+  place for up to half a second, on any screen. This is only tested.
 - Fast screens are drawn at no more than 100 frames a second, so that a spark isn't too brief to see.
 - The storm uses the gale's speed and the offsets found in it, unless the answers were too one-sided.
   It can be skipped, watched again, or watched with no gaps.
@@ -130,6 +133,7 @@ It's all in site/src.
 | wording, plot, logbook | Work out what the last screen says |
 | fairness | Prove that a side preference gives no lead in those words |
 | game, seascape | Hold the state, and run the frame loop |
+| taps | Keep a double tap on an answer off the next screen |
 | app, cards, deck, frozen, landfall, report, chart, history | The views |
 
 It uses Stet's look, icons, dialog, shortcuts, relative_time and data_table. It leaves out

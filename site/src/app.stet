@@ -9,6 +9,7 @@ import ./practice
 import ./seascape { Seascape }
 import ./stage
 import ./storm { storm_sparks_each_way }
+import ./taps
 import ./watch { sparks_each_way }
 
 // The voyage only ever judges a frame that has been painted.
@@ -41,7 +42,7 @@ fn press(event: KeyEvent) {
 }
 
 view Page() {
-  <main class="dark" on.keydown={press(event)}>
+  <main class="dark" on.keydown={press(event)} on.pointerdown={taps.note_press(event)} on.mousedown={taps.keep_focus(event)}>
     if game.trip.phase is not :landfall(_) { <Seascape/> }
     match game.trip.phase {
       :welcome => <cards.Welcome/>

@@ -5,6 +5,7 @@ import ./game
 import ./history { LastVoyage }
 import ./practice { Lesson }
 import ./swing { Sea }
+import ./taps
 import ./watch { sparks_each_way }
 import ./wording
 
@@ -25,7 +26,7 @@ pub view Welcome() {
       "sparks appear, and find out how far ahead of the world your eye runs."
     </p>
     <footer>
-      <button class="primary" autofocus on.click={game.proceed()}>"Come aboard"</button>
+      <Proceed>"Come aboard"</Proceed>
     </footer>
     <small>
       "It takes about four minutes. The ship rolls, and one small spark flashes at a time."
@@ -42,7 +43,7 @@ pub view Instructions() {
       <li>"Say whether it was left or right of the lamp, with the buttons or the arrow keys."</li>
     </ol>
     <footer>
-      <button class="primary" autofocus on.click={game.proceed()}>"Try a few"</button>
+      <Proceed>"Try a few"</Proceed>
       <SkipPractice/>
     </footer>
   </Card>
@@ -58,16 +59,20 @@ pub view Feedback(taught: Lesson) {
   >
     <FrozenFrame flash={taught.flash} weather={0.0}/>
     <footer>
-      <button class="primary" autofocus on.click={game.proceed()}>
+      <Proceed>
         if @is_last { "Finish practice" } else { "Next spark" }
-      </button>
+      </Proceed>
       if not @is_last { <SkipPractice/> }
     </footer>
   </Card>
 }
 
+view Proceed(children: view()) {
+  <taps.Button class="primary" autofocus on.press={game.proceed()}>children()</taps.Button>
+}
+
 view SkipPractice() {
-  <button class="ghost" on.click={game.skip_practice()}>"Skip practice"</button>
+  <taps.Button class="ghost" on.press={game.skip_practice()}>"Skip practice"</taps.Button>
 }
 
 table advice(sea: Sea) -> Str {
@@ -81,7 +86,7 @@ pub view Briefing(sea: Sea) {
     <p>{advice(sea)}</p>
     <p>"Many will be too close to call. That means it’s working, so give your best guess."</p>
     <footer>
-      <button class="primary" autofocus on.click={game.proceed()}>"Take the watch"</button>
+      <Proceed>"Take the watch"</Proceed>
     </footer>
     <small>"{2 * sparks_each_way} sparks, with the masthead passing at {sea.speed} m/s."</small>
   </Card>
@@ -94,7 +99,7 @@ pub view StormWarning() {
       " Look at the star as before, and see whether the fire seems to sit on the masthead."
     </p>
     <footer>
-      <button class="primary" autofocus on.click={game.proceed()}>"Ride it out"</button>
+      <Proceed>"Ride it out"</Proceed>
       <SkipStorm/>
     </footer>
     <small>"Afterward you’ll see the very same frames, frozen."</small>

@@ -82,3 +82,13 @@ test "nothing on a lesson, a briefing or the warning can be pressed within 400 m
 
   expect tab.is_visible("The storm")
 }
+
+test "a click that comes just after those 400 ms works" {
+  tab = open_page()
+  for button in ["Come aboard", "Try a few"] { tab.click(button) }
+  await_question(tab)
+  tab.click("Left")
+  wait(401ms)
+  tab.click("Skip practice")
+  expect tab.is_visible("Watch 1 of 3")
+}

@@ -4,6 +4,7 @@ import widgets/dialog
 import widgets/shortcuts { KeyCaps }
 import ./estimate { Side }
 import ./game
+import ./taps
 
 // The title, the progress and the pause button, which keep out of the masthead's way.
 pub view TopBar(title: Str, done: Int, total: Int) {
@@ -58,7 +59,7 @@ pub view StormCaption() {
 }
 
 pub view SkipStorm() {
-  <button class="ghost" on.click={game.skip_storm()}>"Skip to your reading"</button>
+  <taps.Button class="ghost" on.press={game.skip_storm()}>"Skip to your reading"</taps.Button>
 }
 
 view StartOver() {
@@ -92,7 +93,10 @@ view SideButton(side: Side, children: view()) {
     class="side"
     class.said={game.just_said == side}
     aria-disabled={not game.trip.is_asking()}
-    on.click={game.answer(side)}
+    on.click={
+      taps.note_answer(event)
+      game.answer(side)
+    }
   >
     children()
   </button>

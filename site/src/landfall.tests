@@ -270,3 +270,19 @@ test "a guesser's storm has the gale's offsets, and calls them a rough guess" {
   await_landfall(tab)
   check_rough_guess(tab)
 }
+
+test "a lead that may be more is logged that way, and an entry from before is left as it was" {
+  set_time_limit(300s)
+  tab = open_page()
+  saved = `{"entries":[{"at":"2027-02-27T09:00:00Z","lead_ms":56,"margin_ms":15}]}`
+  tab.store(:local, "logbook", saved)
+  tab.reload()
+  expect tab.is_visible("The last voyage in the log found a lead of 56 ms.")
+  stand_watches(tab, [Eye { lead: 250 }; 3])
+  tab.click(skip)
+  expect tab.is_visible("Your eye runs 150 ms ahead of the world")
+  expect tab.has_text(css(".report"), "it may be more")
+  expect tab.texts(css(".history strong")) == ["150 ± 27 ms or more", "56 ± 15 ms"]
+  tab.reload()
+  expect tab.is_visible("The last voyage in the log found a lead of 150 ms or more.")
+}

@@ -1,3 +1,4 @@
+import json
 import ./logbook { Logbook }
 import ./sailors { first_flash }
 import ./stage { Aims, Cue }
@@ -67,4 +68,17 @@ test "the headline and the first screen agree on whether a lead was found" (
     expect said.lower_ascii().contains("no clear lead") == not is_clear
     expect said.contains("{found.lead_ms.abs()} ms") == is_clear
   }
+}
+
+test "the first screen says that a lead may be more just when its reading did" (
+  lead_ms: i8,
+  margin_ms: u8,
+  is_at_limit: Bool,
+) {
+  found = Findings { lead_ms, margin_ms: margin_ms % 41, bias_ms: 0, is_at_limit }
+  var book = Logbook {}
+  book.record(found, Moment.epoch())
+  was_warned = verdict_detail(found).contains("it may be more")
+  entry = json.decode<Logbook>(json.encode(book)).entries[0]
+  expect last_entry(entry).ends_with("{lead_ms} ms or more.") == was_warned
 }

@@ -92,7 +92,9 @@ with a blur of 50, which only just passes.
 It doesn't hold beyond that range. A large or blurred lead reads low, as 130 ms with a blur of 50
 reads about 100, and the margin that's shown to that eye holds about three times in four. It also falls
 short as a level nears the widest offset. Once one reads 145 ms, a headline's figure comes with a
-warning that it may be more.
+warning that it may be more. It's proved that the log's entry is marked just then. That the first
+screen and the list of voyages then say "or more" is only tested. Entries from before the log had
+that mark read as they always did.
 
 The chart's axis is proved to reach every spark and level. The rest of it, the captions and the table
 are only tested.

@@ -12,7 +12,7 @@ pub view History() {
       <ul>
         for index, entry in @entries key index {
           <li>
-            <strong>"{entry.lead_ms} ± {entry.margin_ms} ms"</strong>
+            <strong>{wording.listed_entry(entry)}</strong>
             <small><RelativeTime at={entry.at} is_past={true}/></small>
           </li>
         }

@@ -97,7 +97,15 @@ pub fn last_entry(entry: Entry) -> Text {
     return "The last voyage in the log found no clear lead."
   }
 
-  "The last voyage in the log found a lead of {entry.lead_ms} ms."
+  "The last voyage in the log found a lead of {entry.lead_ms} ms{or_more(entry)}."
+}
+
+pub fn listed_entry(entry: Entry) -> Text {
+  "{entry.lead_ms} ± {entry.margin_ms} ms{or_more(entry)}"
+}
+
+fn or_more(entry: Entry) -> Str {
+  if entry.may_be_more { " or more" } else { "" }
 }
 
 pub fn bias_note(found: Findings) -> Text {

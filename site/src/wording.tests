@@ -70,7 +70,7 @@ test "the headline and the first screen agree on whether a lead was found" (
   }
 }
 
-test "the first screen says that a lead may be more just when its reading did" (
+test "the log says that a lead may be more just when its reading did" (
   lead_ms: i8,
   margin_ms: u8,
   is_at_limit: Bool,
@@ -81,4 +81,5 @@ test "the first screen says that a lead may be more just when its reading did" (
   was_warned = verdict_detail(found).contains("it may be more")
   entry = json.decode<Logbook>(json.encode(book)).entries[0]
   expect last_entry(entry).ends_with("{lead_ms} ms or more.") == was_warned
+  expect listed_entry(entry).contains("or more") == was_warned
 }

@@ -42,7 +42,12 @@ fn press(event: KeyEvent) {
 }
 
 view Page() {
-  <main class="dark" on.keydown={press(event)} on.pointerdown={taps.note_press(event)} on.mousedown={taps.keep_focus(event)}>
+  <main
+    class="dark"
+    on.keydown={press(event)}
+    on.pointerdown={taps.note_press(event)}
+    on.mousedown={taps.keep_focus(event)}
+  >
     if game.trip.phase is not :landfall(_) { <Seascape/> }
     match game.trip.phase {
       :welcome => <cards.Welcome/>

@@ -1,6 +1,6 @@
 // Keeps the second half of a double tap or click on an answer off the screen that follows. Stet
-// drops most of those itself, but not a tap that lingers, or a click that's outside the system's own
-// time for a double click.
+// drops most of those itself, but not a tap that lingers, or a click that's outside the system's
+// own time for a double click.
 
 const double_tap_ms = 400.0
 

@@ -93,9 +93,12 @@ pub view Briefing(sea: Sea) {
 }
 
 pub view StormWarning() {
+  // This isn't live, or the answers could be read afresh with each frame.
+  var kind = game.trip.own_storm()
+
   <Card kicker="No more questions" title="Here comes the storm">
     <p>
-      {wording.storm_warning(game.trip.own_storm())}
+      {wording.storm_warning(@kind)}
       " Look at the star as before, and see whether the fire seems to sit on the masthead."
     </p>
     <footer>

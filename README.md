@@ -7,6 +7,7 @@ Hold your eyes on the bright star. When a blue spark flashes, say whether it was
 masthead lamp, with the buttons or the ← and → keys. ↓ says that you missed it, and Escape pauses.
 After some practice there are three watches of 16 sparks, at 3, 5 and 7 m/s. Then comes a storm whose
 sparks are placed to look attached to the mast, its frames frozen to show the gaps, and your reading.
+You can skip the storm at any point.
 
     stet run --watch    # serves it at http://127.0.0.1:8080
     stet prove          # proves the claims
@@ -92,9 +93,9 @@ with a blur of 50, which only just passes.
 It doesn't hold beyond that range. A large or blurred lead reads low, as 130 ms with a blur of 50
 reads about 100, and the margin that's shown to that eye holds about three times in four. It also falls
 short as a level nears the widest offset. Once one reads 145 ms, a headline's figure comes with a
-warning that it may be more. It's proved that the log's entry is marked just then. That the first
-screen and the list of voyages then say "or more" is only tested. Entries from before the log had
-that mark read as they always did.
+warning that it may be more. The first screen and the list of voyages then say "or more" of that
+entry, which is only tested. For a negative lead, that means further behind. An entry that was saved
+without that mark gets no such words.
 
 The chart's axis is proved to reach every spark and level. The rest of it, the captions and the table
 are only tested.
@@ -108,8 +109,8 @@ are only tested.
   that can't draw 13 frames a second gets no sparks, and is told that the picture stuttered.
 - Hiding the tab drops a spark as a pause does, in practice and the storm too, but needs no Resume.
 - After an answer is tapped or clicked, a tap or click that begins within 400 ms presses nothing on
-  the screen that follows. Keys aren't held back. Stet's runtime also drops a second tap in the same
-  place for up to half a second, on any screen. This is only tested.
+  the screen that follows, which is only tested. Keys aren't held back. On any screen, Stet's runtime
+  also drops a second tap on a button that has just taken another's place, for half a second.
 - Fast screens are drawn at no more than 100 frames a second, so that a spark isn't too brief to see.
 - The storm uses the gale's speed and the offsets found in it, unless the answers were too one-sided.
   It can be skipped, watched again, or watched with no gaps.

@@ -190,6 +190,11 @@ fn Voyage.aims(self) -> Aims {
 
 // Goes on from a screen that has something to read.
 pub fn Voyage.proceed(edit self) {
+  // The storm that comes is the one that the warning spoke of.
+  claim if old @phase is :storm_warning {
+    @phase is :storm(raging) and raging.kind == old @own_storm()
+  }
+
   match @phase {
     :welcome => @enter(:instructions)
     :instructions => @enter(:practice(0))

@@ -7,7 +7,8 @@ Hold your eyes on the bright star. When a blue spark flashes, say whether it was
 masthead lamp, with the buttons or the ← and → keys. ↓ says that you missed it, and Escape pauses.
 After some practice there are three watches of 16 sparks, at 3, 5 and 7 m/s. Then comes a storm whose
 sparks are placed to look attached to the mast, its frames frozen to show the gaps, and your reading.
-You can skip the storm at any point.
+You can skip the storm at any point. Those three watches are a round, and you can stay out for two more
+rounds to sharpen the reading.
 
     stet run --watch    # serves it at http://127.0.0.1:8080
     stet prove          # proves the claims
@@ -94,11 +95,28 @@ It doesn't hold beyond that range. A large or blurred lead reads low, as 130 ms 
 reads about 100, and the margin that's shown to that eye holds about three times in four. It also falls
 short as a level nears the widest offset. Once one reads 145 ms, a headline's figure comes with a
 warning that it may be more. The first screen and the list of voyages then say "or more" of that
-entry, which is only tested. For a negative lead, that means further behind. An entry that was saved
+entry, or "or further behind" if its lead is negative, which is only tested. An entry that was saved
 without that mark gets no such words.
 
 The chart's axis is proved to reach every spark and level. The rest of it, the captions and the table
 are only tested.
+
+## Staying out
+
+- The last screen offers "Stay out for 48 more sparks", and so does the storm's warning if the answers
+  are too mixed. There's no offer after one-sided answers, or once three rounds have counted.
+- A further round is the three watches again, with no practice. Each search goes on from its earlier
+  answers. The browser asks before leaving once the round has an answer.
+- Finishing it leads to the storm's warning. The reading and the storm then come from every counted
+  round together, even if that makes them too mixed, and from no other answer.
+- "Back to your reading" drops the round. So does a watch with 14 of its own 16 answers alike, or a
+  round that ends with the voyage's mean liking at 100 ms or more. A dropped round changes neither the
+  reading, the storm nor the log, and doesn't use up one of the three.
+- The log has at most one entry for a voyage, which is its latest reading. Entries that were saved
+  without a count of sparks had 48.
+- An eye with no lead, and a blur of up to 50 ms, gets a figure after any of its three rounds in at most
+  one voyage in twenty. The margin holds nine times in ten after each round. An eye with a lead of 40 ms
+  and a blur of 35 gets a figure after two rounds in at least three voyages out of four.
 
 ## What the brief left open
 

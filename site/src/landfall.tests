@@ -286,3 +286,13 @@ test "a lead that may be more is logged that way, and an entry from before is le
   tab.reload()
   expect tab.is_visible("The last voyage in the log found a lead of 150 ms or more.")
 }
+
+test "a negative lead that may be more is said to be that or further behind" {
+  set_time_limit(300s)
+  tab = open_page()
+  stand_watches(tab, [Eye { lead: -250 }; 3])
+  tab.click(skip)
+  expect tab.is_visible("Your eye runs 150 ms behind the world")
+  tab.reload()
+  expect tab.is_visible("The last voyage in the log found a lead of -150 ms or further behind.")
+}

@@ -105,7 +105,8 @@ pub fn listed_entry(entry: Entry) -> Text {
 }
 
 fn or_more(entry: Entry) -> Str {
-  if entry.may_be_more { " or more" } else { "" }
+  if not entry.may_be_more { return "" }
+  if entry.lead_ms < 0 { " or further behind" } else { " or more" }
 }
 
 pub fn bias_note(found: Findings) -> Text {

@@ -80,6 +80,14 @@ test "the log says that a lead may be more just when its reading did" (
   book.record(found, Moment.epoch())
   was_warned = verdict_detail(found).contains("it may be more")
   entry = json.decode<Logbook>(json.encode(book)).entries[0]
-  expect last_entry(entry).ends_with("{lead_ms} ms or more.") == was_warned
-  expect listed_entry(entry).contains("or more") == was_warned
+  warning = if not was_warned {
+    ""
+  } else if lead_ms < 0 {
+    " or further behind"
+  } else {
+    " or more"
+  }
+
+  expect last_entry(entry).ends_with("{lead_ms} ms{warning}.") == (found.verdict() != :level)
+  expect listed_entry(entry) == "{lead_ms} ± {found.margin_ms} ms{warning}"
 }

@@ -30,9 +30,9 @@ pub fn next_offset(answers: [Answer]) -> Offset {
   nudged.clamp(-widest_offset, widest_offset)
 }
 
-// Two standard errors of the mean of several levels, in milliseconds. One eye gave all the answers,
-// so they're used together to judge how blurred it is.
-pub fn margin(series: [List<Answer>]) -> Int {
+// So many standard errors of the mean of several levels, in milliseconds. One eye gave all the
+// answers, so they're used together to judge how blurred it is.
+pub fn margin(series: [List<Answer>], errors: F64 = 2.0) -> Int {
   var total = 0.0, variance = 0.0
   for blur in possible_blurs {
     fits = series.map(answers => fit(answers, blur))
@@ -42,7 +42,8 @@ pub fn margin(series: [List<Answer>]) -> Int {
     variance += weight * fits.sum(each_fit => each_fit.squared_error())
   }
 
-  (2.0 * (variance / total).sqrt() / F64(series.size)).ceil().to_int_clamped(0, 2 * widest_offset)
+  (errors * (variance / total).sqrt() / F64(series.size)).ceil()
+    .to_int_clamped(0, 2 * widest_offset)
 }
 
 // What some answers say about the level. The evidence is how well this blur explains them.

@@ -5,7 +5,7 @@ import ./watch { Watch, ignores_heading }
 import ./wording
 
 // In each watch, sparks at the same offset got the same answer, whichever way the mast was going.
-// The liking may be of any strength, and may change from one watch to the next.
+// The liking may be of any strength, and may change from one watch or round to the next.
 spec fn shows_only_preference(watches: [Watch], found: Findings) -> Bool {
   findings.of(watches) == some(found)
     and every stood in watches { ignores_heading(stood.leftward, stood.rightward) }

@@ -1,11 +1,12 @@
-// What the three watches add up to.
+// What the three watches add up to, over all their rounds.
 import ./estimate { Side }
-import ./watch { Reading, Watch }
+import ./watch { Reading, RoundNumber, Watch, sparks_in_round }
 
 pub data Findings {
   lead_ms: Int,
   margin_ms: Int,
   bias_ms: Int,
+  sparks: Int = sparks_in_round,
   is_at_limit: Bool = false,
   has_one_sided_watch: Bool = false,
 }
@@ -22,6 +23,15 @@ const widest_margin = 40
 // narrow for it. So it's given as the limit.
 fn cautious(margin_ms: Int) -> Int {
   if 30 < margin_ms < widest_margin { widest_margin } else { margin_ms }
+}
+
+// Each round is another chance for luck to pass for a lead, so a later margin spans more standard
+// errors. With two in every round, a blurred eye with no lead would get a figure too often. These
+// were found by simulating whole voyages.
+table standard_errors(round: RoundNumber) -> F64 {
+  1 => 2.0
+  2 => 2.2
+  3 => 2.5
 }
 
 pub fn readings(watches: [Watch]) -> List<Reading> { watches.filter_map(stood => stood.reading()) }
@@ -55,8 +65,9 @@ pub fn of(watches: [Watch]) -> Findings? {
   series = watches.flat_map(stood => [stood.leftward, stood.rightward])
   Findings {
     lead_ms: found.sum(reading => reading.lead_ms()) / found.size,
-    margin_ms: cautious(estimate.margin(series)),
+    margin_ms: cautious(estimate.margin(series, errors: standard_errors(watches[0].round))),
     bias_ms: found.sum(reading => reading.bias_ms()) / found.size,
+    sparks: series.sum(answers => answers.size),
     is_at_limit: found.any(it => max(it.leftward.abs(), it.rightward.abs()) >= near_limit),
     has_one_sided_watch: watches.any(stood => stood.is_one_sided()),
   }

@@ -75,30 +75,47 @@ data Sailor { leads: [Int; 3], blur: F64, bias: Int = 0 }
 
 const voyage_count = 2000
 
-fn Sailor.sail(self, seed: Int) -> Findings {
-  var rng = random.new(seed), watches = List<Watch>()
-  for index, sea in Sea.all {
-    eye = Eye { lead: @leads[index], bias: @bias }
-    var stood = Watch(sea)
+fn Sailor.stand_round(self, take watches: List<Watch>, edit rng: random.Rng) -> List<Watch> {
+  for edit stood in watches {
+    eye = Eye { lead: @leads[Int(stood.sea)], bias: @bias }
     while stood.reading() is none {
-      flash = first_flash(Cue { sea, aims: stood.aims() })
+      flash = first_flash(Cue { sea: stood.sea, aims: stood.aims() })
       stood.record(flash, eye.judge_blurred(flash, @blur, edit rng))
     }
-
-    watches.push(stood)
   }
 
-  of(watches) else panic("the watches are over")
+  watches
 }
 
-fn Sailor.voyages(self) -> List<Findings> { List.filled_by(voyage_count, seed => @sail(seed)) }
+// The findings after each round that counts. The sailor stays out whenever it's offered, and stands
+// a round again if it was too one-sided.
+fn Sailor.sail(self, seed: Int, rounds: RoundNumber) -> List<Findings> {
+  var rng = random.new(seed)
+  var counted = @stand_round(Sea.all.map(sea => Watch(sea)), edit rng)
+  var found: List<Findings> = [of(counted) else panic("the watches are over")]
+  while found.size < rounds and found[0].verdict() != :one_sided {
+    watches = @stand_round(counted.map(stood => stood.again()), edit rng)
+    latest = of(watches) else panic("the watches are over")
+    if latest.verdict() == :one_sided { continue }
+    counted = watches
+    found.push(latest)
+  }
+
+  found
+}
+
+fn Sailor.voyages(self, rounds: RoundNumber) -> List<List<Findings>> {
+  List.filled_by(voyage_count, seed => @sail(seed, rounds))
+}
+
+fn has_figure(found: Findings) -> Bool { found.verdict() is :ahead | :behind }
 
 // The widest margins are the likeliest to hold, but nobody sees them, since those voyages go
 // unread.
 fn is_told(found: Findings) -> Bool { wording.verdict_detail(found).contains("give or take") }
 
-test "the margin holds the true lead in nine voyages out of ten, and of those that give it" {
-  set_time_limit(300s)
+test "each round's margin holds the true lead in nine voyages of ten, and of those that give it" {
+  set_time_limit(600s)
   sailor = each(
     Sailor { leads: [10; 3], blur: 8.0 },
     Sailor { leads: [60; 3], blur: 18.0 },
@@ -110,26 +127,35 @@ test "the margin holds the true lead in nine voyages out of ten, and of those th
   )
 
   truth = sailor.leads.sum() / 3
-  voyages = sailor.voyages()
-  told = voyages.filter(is_told)
-  expect 5 * told.size >= 2 * voyage_count
-  for counted in [voyages, told] {
-    held = counted.count(found => (found.lead_ms - truth).abs() <= found.margin_ms)
-    expect 10 * held >= 9 * counted.size
+  voyages = sailor.voyages(3)
+  for round in 0..3 {
+    reached = voyages.filter_map(rounds => rounds.get(round))
+    told = reached.filter(is_told)
+    expect 5 * told.size >= 2 * voyage_count
+    for counted in [reached, told] {
+      held = counted.count(found => (found.lead_ms - truth).abs() <= found.margin_ms)
+      expect 10 * held >= 9 * counted.size
+    }
   }
 }
 
 // A margin that was wide enough for anything would pass the test above.
 test "an ordinary eye is told of its lead in nine voyages out of ten" {
   set_time_limit(120s)
-  voyages = Sailor { leads: [60; 3], blur: 18.0 }.voyages()
+  voyages = Sailor { leads: [60; 3], blur: 18.0 }.voyages(1).map(rounds => rounds[0])
   expect 10 * voyages.count(found => found.verdict() == :ahead) >= 9 * voyage_count
   expect voyages.sum(found => found.margin_ms) <= 27 * voyage_count
 }
 
-test "a blurred eye with a liking for one side is given a lead in at most one voyage in twenty" {
-  set_time_limit(120s)
-  (bias, blur) = each((60, 25.0), (-40, 50.0))
-  voyages = Sailor { leads: [0; 3], blur, bias }.voyages()
-  expect 20 * voyages.count(found => found.verdict() is :ahead | :behind) <= voyage_count
+test "a lead of 40 with a blur of 35 gets a figure after two rounds in three voyages out of four" {
+  set_time_limit(300s)
+  voyages = Sailor { leads: [40; 3], blur: 35.0 }.voyages(2)
+  expect 4 * voyages.count(rounds => rounds.get(1)?.verdict() == :ahead) >= 3 * voyage_count
+}
+
+test "an eye with no lead gets a figure, after any of its rounds, in at most one voyage in twenty" {
+  set_time_limit(600s)
+  (bias, blur) = each((60, 25.0), (-40, 50.0), (0, 18.0), (0, 35.0), (0, 50.0))
+  voyages = Sailor { leads: [0; 3], blur, bias }.voyages(3)
+  expect 20 * voyages.count(rounds => rounds.any(has_figure)) <= voyage_count
 }

@@ -30,11 +30,12 @@ pub fn first_flash(cue: Cue) -> Flash {
   panic("no spark came")
 }
 
-pub fn stand_watch(sea: Sea, eye: Eye) -> Watch {
-  var stood = Watch(sea)
+pub fn stand_watch(sea: Sea, eye: Eye) -> Watch { eye.finish(Watch(sea)) }
+
+pub fn Eye.finish(self, take stood: Watch) -> Watch {
   while stood.reading() is none {
-    flash = first_flash(Cue { sea, aims: stood.aims() })
-    stood.record(flash, eye.judge(flash.heading(), flash.offset()))
+    flash = first_flash(Cue { sea: stood.sea, aims: stood.aims() })
+    stood.record(flash, @judge(flash.heading(), flash.offset()))
   }
 
   stood

@@ -1,9 +1,12 @@
-// A watch is the set of sparks that are judged in one sea.
+// A watch is the set of sparks that are judged in one sea. Each further round adds to it.
 import ./estimate { Answer, Side }
 import ./stage { Aims, Cue, Flash, Offset }
 import ./swing { Heading, Sea }
 
 pub const sparks_each_way = 8
+pub const sparks_in_round = 2 * sparks_each_way * Sea.all.size
+
+pub type RoundNumber = Int where 1 <= it <= 3
 
 // Whether a direction may have another spark. Letting it get two ahead, and not one, means that
 // there's less waiting for the right sweep.
@@ -14,10 +17,12 @@ pub fn is_due(done: Size, done_other_way: Size, quota: Size) -> Bool {
 // Each direction has its own answers, and its own search for the level.
 pub type Watch {
   pub readonly sea: Sea,
+  pub readonly round: RoundNumber = 1,
   pub readonly leftward: List<Answer> = [],
   pub readonly rightward: List<Answer> = [],
 }
-  claim @leftward.size <= sparks_each_way and @rightward.size <= sparks_each_way
+  claim 8 * (@round - 1) <= @leftward.size <= 8 * @round
+  claim 8 * (@round - 1) <= @rightward.size <= 8 * @round
   claim -2 <= @leftward.size - @rightward.size <= 2
   claim follows_search(@leftward) and follows_search(@rightward)
 
@@ -27,18 +32,30 @@ spec fn follows_search(answers: [Answer]) -> Bool {
 
 pub fn Watch.new(sea: Sea) -> Watch { Watch { sea } }
 
-pub fn Watch.answered(self) -> Int { @leftward.size + @rightward.size }
+// The same watch in the next round, whose searches go on from these answers.
+pub fn Watch.again(self) -> Watch {
+  require @answered() == 2 * sparks_each_way and @round < 3
 
-// Whether one side got all sixteen answers, apart from a slip or two.
+  Watch { ..self, round: @round + 1 }
+}
+
+// How many answers each direction had before this round, and will have after it.
+fn Watch.carried(self) -> Size { (@round - 1) * sparks_each_way }
+fn Watch.quota(self) -> Size { @round * sparks_each_way }
+
+// This counts only the answers of this round.
+pub fn Watch.answered(self) -> Int { @leftward.size + @rightward.size - 2 * @carried() }
+
+// Whether one side got all sixteen answers of this round, apart from a slip or two.
 pub fn Watch.is_one_sided(self) -> Bool {
-  answers = @leftward + @rightward
+  answers = @leftward[@carried()..] + @rightward[@carried()..]
   Side.all.any(side => answers.count(answer => answer.said == side) >= 2 * sparks_each_way - 2)
 }
 
 fn Watch.wants(self, heading: Heading) -> Bool {
   match heading {
-    :leftward => is_due(@leftward.size, @rightward.size, sparks_each_way)
-    :rightward => is_due(@rightward.size, @leftward.size, sparks_each_way)
+    :leftward => is_due(@leftward.size, @rightward.size, @quota())
+    :rightward => is_due(@rightward.size, @leftward.size, @quota())
   }
 }
 
@@ -58,7 +75,7 @@ fn Watch.asked_for(self, flash: Flash) -> Bool { Cue { sea: @sea, aims: @aims() 
 pub fn Watch.record(edit self, flash: Flash, said: Side) {
   spec counts = old @asked_for(flash)
   spec added = [Answer { offset: flash.offset(), said }]
-  claim @sea == old @sea
+  claim @sea == old @sea and @round == old @round
   claim if counts and flash.heading() == :leftward {
     @leftward == old @leftward + added
   } else {
@@ -81,9 +98,9 @@ pub data Reading { sea: Sea, leftward: Offset, rightward: Offset }
 
 pub fn Watch.reading(self) -> Reading? {
   // There's a reading just when both directions have had all their sparks.
-  claim (result is not none) == (@leftward.size == 8 and @rightward.size == 8)
+  claim (result is not none) == (@leftward.size == 8 * @round and @rightward.size == 8 * @round)
 
-  // Each direction's figure is the level of its own answers.
+  // Each direction's figure is the level of its own answers, from every round.
   claim if result is some(reading) {
     reading.sea == @sea
       and reading.leftward == estimate.level(@leftward)
@@ -117,10 +134,14 @@ pub proof fn bias_is_not_lead(plain: Reading, biased: Reading, bias: Int) {
   claim biased.lead_ms() == plain.lead_ms()
 }
 
-// Whether sparks at the same offset always got the same answer, whichever way the mast was going.
+// Whether sparks at the same offset in the same round always got the same answer, whichever way the
+// mast was going.
 pub spec fn ignores_heading(leftward: [Answer], rightward: [Answer]) -> Bool {
-  every one in leftward {
-    every other in rightward { one.offset != other.offset or one.said == other.said }
+  every i in 0..leftward.size {
+    every j in 0..rightward.size {
+      (one, other) = (leftward[i], rightward[j])
+      i / 8 != j / 8 or one.offset != other.offset or one.said == other.said
+    }
   }
 }
 
@@ -131,7 +152,7 @@ pub proof fn preference_is_not_lead(stood: Watch) {
   claim if stood.reading() is some(reading) { reading.lead_ms() == 0 }
 
   if stood.reading() is not none {
-    searches_agree(stood.leftward, stood.rightward, sparks_each_way)
+    searches_agree(stood.leftward, stood.rightward, stood.quota())
   }
 }
 

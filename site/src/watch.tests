@@ -51,3 +51,33 @@ test "a watch is one-sided just when a side has at least 14 of its 16 answers" {
 
   expect stood.is_one_sided() == (lefts is 0..=2 | 14..=16)
 }
+
+test "a further round adds eight answers each way, and its searches go on from the earlier ones" {
+  first = stand_watch(:gale, Eye { lead: 60 })
+  found = first.reading() else panic("the watch is over")
+  begun = first.again()
+  expect begun.answered() == 0 and begun.reading() is none
+  expect begun.aims() == Aims { leftward: found.leftward, rightward: found.rightward }
+  second = Eye { lead: 60 }.finish(begun)
+  expect second.answered() == 16 and second.leftward.size == 16 and second.rightward.size == 16
+  expect second.leftward[..8] == first.leftward and second.rightward[..8] == first.rightward
+}
+
+test "a further round's watch is one-sided by its own 16 answers" {
+  lefts = each(0..=16)
+  var stood = stand_watch(:swell, Eye { lead: 60 }).again()
+  for answered in 0..16 {
+    flash = first_flash(Cue { sea: :swell, aims: stood.aims() })
+    stood.record(flash, if answered < lefts { :left } else { :right })
+  }
+
+  expect stood.is_one_sided() == (lefts is 0..=2 | 14..=16)
+}
+
+test "a liking that changes from round to round gives no lead at all" (biases: [i8; 3]) {
+  var stood = stand_watch(:swell, Eye { bias: biases[0] })
+  for bias in biases[1..] {
+    stood = Eye { bias }.finish(stood.again())
+    expect stood.reading()?.lead_ms() == 0
+  }
+}

@@ -1,4 +1,5 @@
 // Proves that a liking for one side can't pass for lag in anything that the player reads.
+import uuid { Uuid }
 import ./findings { Findings }
 import ./logbook { Entry, Logbook }
 import ./watch { Watch, ignores_heading }
@@ -34,9 +35,9 @@ pub proof fn preference_gets_no_headline_figure(watches: [Watch], found: Finding
   preference_gets_no_verdict_of_lag(watches, found)
 }
 
-fn logged(book: Logbook, found: Findings, now: Moment) -> Logbook {
+fn logged(book: Logbook, voyage: Uuid, found: Findings, now: Moment) -> Logbook {
   var after = copy book
-  after.record(found, now)
+  after.record(voyage, found, now)
   after
 }
 
@@ -44,10 +45,11 @@ pub proof fn preference_logs_no_lead(
   watches: [Watch],
   found: Findings,
   book: Logbook,
+  voyage: Uuid,
   now: Moment,
 ) {
   require shows_only_preference(watches, found)
-  claim every entry in logged(book, found, now).entries {
+  claim every entry in logged(book, voyage, found, now).entries {
     book.entries.has(entry)
       or (entry.lead_ms == 0
         and wording.last_entry(entry) == "The last voyage in the log found no clear lead.")

@@ -87,3 +87,6 @@ pub fn Findings.verdict(self) -> Verdict {
   if @margin_ms > widest_margin { return :mixed }
   if @lead_ms > @margin_ms { :ahead } else if @lead_ms < -@margin_ms { :behind } else { :level }
 }
+
+// The warning that a lead may be more only comes with a headline that has a figure.
+pub fn Findings.may_be_more(self) -> Bool { @is_at_limit and @verdict() is :ahead | :behind }

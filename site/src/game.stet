@@ -1,6 +1,7 @@
 // The page's state. The rules are in voyage.stet.
 import router
 import storage
+import uuid { Uuid }
 import ./estimate { Side }
 import ./findings
 import ./logbook { Logbook }
@@ -10,6 +11,9 @@ import ./voyage { Voyage }
 
 pub var trip = Voyage()
 pub live log = storage.slot("logbook", Logbook {})
+
+// Other tabs write to the log too, so this voyage's entry isn't always the newest.
+var trip_id = new_id()
 
 // The answer that has just been given, which stays lit for a moment.
 pub var just_said: Side? = none
@@ -21,7 +25,13 @@ pub fn pass() { @trip.pass() }
 pub fn toggle_pause() { @trip.toggle_pause() }
 pub fn raise_storm(kind: Kind) { @trip.raise_storm(kind) }
 pub fn skip_storm() { @trip.skip_storm() }
-pub fn start_over() { @trip = Voyage() }
+
+pub fn start_over() {
+  @trip = Voyage()
+  @trip_id = new_id()
+}
+
+fn new_id() -> Uuid { uuid.v4(Random.bytes(16)) }
 
 pub fn answer(said: Side) {
   if not @trip.is_asking() { return }
@@ -32,8 +42,8 @@ pub fn answer(said: Side) {
 
 fn write_log() {
   found = findings.of(@trip.finished) else panic("the log is written after the watches")
-  now = Clock.now()
-  @log.change(book => book.record(found, now))
+  (id, now) = (@trip_id, Clock.now())
+  @log.change(book => book.record(id, found, now))
 }
 
 action acknowledge(said: Side) {

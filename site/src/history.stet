@@ -13,6 +13,7 @@ pub view History() {
         for index, entry in @entries key index {
           <li>
             <strong>{wording.listed_entry(entry)}</strong>
+            <small class="sparks">"{entry.sparks} sparks"</small>
             <small><RelativeTime at={entry.at} is_past={true}/></small>
           </li>
         }

@@ -83,6 +83,7 @@ test "a voyage ends with the storm's frames, and each shows the gap that its cap
 
   // Three storms have made one entry in the log. The watches' leads are 31, 57 and 78 ms.
   expect tab.texts(css(".history strong")) == ["55 ± 14 ms", "41 ± 15 ms"]
+  expect tab.texts(css(".history .sparks")) == ["48 sparks", "48 sparks"]
 }
 
 // Reads the chart by its own ticks. In the gale a leftward spark looked ahead beyond 42 cm, a

@@ -1,4 +1,5 @@
 import json
+import uuid
 import ./logbook { Logbook }
 import ./sailors { first_flash }
 import ./stage { Aims, Cue }
@@ -62,7 +63,7 @@ test "the headline and the first screen agree on whether a lead was found" (
 ) {
   found = Findings { lead_ms, margin_ms: margin_ms % 41, bias_ms: 0, is_at_limit }
   var book = Logbook {}
-  book.record(found, Moment.epoch())
+  book.record(uuid.nil, found, Moment.epoch())
   is_clear = found.lead_ms.abs() > found.margin_ms
   for said in [verdict_headline(found), last_entry(book.entries[0])] {
     expect said.lower_ascii().contains("no clear lead") == not is_clear
@@ -77,7 +78,7 @@ test "the log says that a lead may be more just when its reading did" (
 ) {
   found = Findings { lead_ms, margin_ms: margin_ms % 41, bias_ms: 0, is_at_limit }
   var book = Logbook {}
-  book.record(found, Moment.epoch())
+  book.record(uuid.nil, found, Moment.epoch())
   was_warned = verdict_detail(found).contains("it may be more")
   entry = json.decode<Logbook>(json.encode(book)).entries[0]
   warning = if not was_warned {

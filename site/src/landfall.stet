@@ -8,11 +8,11 @@ import ./storm { Storm }
 import ./wording
 
 pub view Landfall(past: Storm?) {
-  live found = findings.of(game.trip.finished)
+  live found = findings.of(game.trip.counted)
 
   <article class="landfall">
     if past is some(watched) { <FrozenStorm past={watched}/> } else { <SkippedStorm/> }
-    if @found is some(found) { <Report watches={game.trip.finished} found={found}/> }
+    if @found is some(found) { <Report watches={game.trip.counted} found={found}/> }
     <History/>
     <footer><button class="primary" on.click={game.start_over()}>"Sail again"</button></footer>
   </article>

@@ -6,7 +6,7 @@ import ./practice { Lesson, Round }
 import ./stage { Aims, Cue, Flash, Frame }
 import ./storm { Kind, Storm }
 import ./swing { Heading, Sea, longest_step_ms }
-import ./watch { Watch }
+import ./watch { RoundNumber, Watch }
 
 pub type Phase =
   | welcome
@@ -22,18 +22,41 @@ pub type Phase =
 
 pub type Voyage {
   pub readonly phase: Phase = :welcome,
-  pub readonly finished: List<Watch> = [],
+  // The three watches that the reading is made from, with every round that has counted, and the
+  // same without the latest round.
+  pub readonly counted: List<Watch> = [],
+  pub readonly counted_before: List<Watch> = [],
+  // The watches that are over, in a round that isn't.
+  finished: List<Watch> = [],
+  // The frozen frames that the player left to stay out, which come back if the round is dropped.
+  left_behind: Storm? = none,
+  // This screen has come up because a further round was too one-sided.
+  pub readonly was_one_sided: Bool = false,
   pub readonly is_paused: Bool = false,
   // The picture has stalled since the last question.
   pub readonly has_stuttered: Bool = false,
   lookout: Lookout = :resting(settle_ms),
 }
-  // Every watch that counts has had as many leftward sweeps as rightward ones.
-  claim every stood in @finished { stood.leftward.size == 8 and stood.rightward.size == 8 }
-  // The watches are stood once each, from the swell to the gale.
-  claim every i in 0..@finished.size { Int(@finished[i].sea) == i }
-  claim comes_after(@phase, @finished)
-  claim if @phase is :storm(raging) | :landfall(some(raging)) { is_earned(raging.kind, @finished) }
+  // The reading has as many leftward sweeps as rightward ones in each sea, eight for each round.
+  claim @counted.size == 0 or @counted.size == 3
+  claim every i in 0..@counted.size {
+    Int(@counted[i].sea) == i and is_stood(@counted[i], rounds_in(@counted))
+  }
+  // A round's watches are stood once each, from the swell to the gale.
+  claim @finished.size < 3
+  claim every i in 0..@finished.size {
+    Int(@finished[i].sea) == i
+      and is_stood(@finished[i], rounds_in(@counted) + 1)
+      and goes_on_from(@finished[i], @counted)
+  }
+  claim comes_after(@phase, @finished, @counted)
+  claim if @phase is :storm(raging) | :landfall(some(raging)) { is_earned(raging.kind, @counted) }
+  claim if @left_behind is some(past) {
+    @phase is :briefing(_) | :watch(_)
+      and is_from_gale(past, @counted)
+      and past.is_over()
+      and is_earned(past.kind, @counted)
+  }
   // No spark is awaited or held during a pause, or while there's something to read.
   claim if @is_paused or not @is_underway() { @lookout is :resting(_) }
   claim if @phase is :storm(_) { @lookout is not :asking(_) }
@@ -41,46 +64,69 @@ pub type Voyage {
   claim if @lookout is :watching(aims) { aims == @aims() }
   claim if @lookout.flash() is some(flash) { Cue { sea: @sea(), aims: @aims() }.asks_for(flash) }
   // Only a press changes the record, and only a frame brings a spark or a question.
-  claim every method except [answer, count_answer] { has_same_answers(self, old self) }
+  claim every method except [answer, count_answer, go_back] { has_same_answers(self, old self) }
   claim every method except [see] { @lookout is :resting(_) or identical(@lookout, old @lookout) }
-  // The reading is made from the three watches, so once they're stood nothing changes it.
-  claim every method { old @finished.size < 3 or @finished == old @finished }
+  // Only the answer that finishes a round changes the reading.
+  claim every method except [answer, count_answer] { has_same_reading(self, old self) }
   // Only a frame adds to a storm's frames.
   claim every method except [see] {
     @storm_frames().is_empty() or @storm_frames() == old @storm_frames()
   }
 
+spec fn rounds_in(counted: [Watch]) -> Int {
+  if counted.is_empty() { 0 } else { counted[0].round }
+}
+
+spec fn is_stood(stood: Watch, rounds: Int) -> Bool {
+  stood.round == rounds and stood.leftward.size == 8 * rounds and stood.rightward.size == 8 * rounds
+}
+
+// Whether a watch is in the next round, and begins with all the answers that have counted in its
+// sea.
+spec fn goes_on_from(stood: Watch, counted: [Watch]) -> Bool {
+  stood.round == rounds_in(counted) + 1
+    and if counted.get(Int(stood.sea)) is some(earlier) {
+      stood.leftward[..8 * (stood.round - 1)] == earlier.leftward
+        and stood.rightward[..8 * (stood.round - 1)] == earlier.rightward
+    }
+}
+
 // Whether a phase has its place after these watches. A storm is made from the gale's reading.
-spec fn comes_after(phase: Phase, finished: [Watch]) -> Bool {
+spec fn comes_after(phase: Phase, finished: [Watch], counted: [Watch]) -> Bool {
   match phase {
-    :welcome | :instructions | :practice(_) | :lesson(_) => finished.is_empty()
-    :briefing(sea) => Int(sea) == finished.size
-    :watch(stood) => Int(stood.sea) == finished.size and stood.answered() < 16
-    :storm_warning | :landfall(none) => finished.size == 3
-    :storm(raging) => is_from_gale(raging, finished)
-    :landfall(some(past)) => is_from_gale(past, finished) and past.is_over()
+    :welcome | :instructions | :practice(_) | :lesson(_) =>
+      finished.is_empty() and counted.is_empty()
+    :briefing(sea) => Int(sea) == finished.size and rounds_in(counted) < 3
+    :watch(stood) =>
+      Int(stood.sea) == finished.size and stood.answered() < 16 and goes_on_from(stood, counted)
+    :storm_warning | :landfall(none) => finished.is_empty() and counted.size == 3
+    :storm(raging) => finished.is_empty() and is_from_gale(raging, counted)
+    :landfall(some(past)) => finished.is_empty() and is_from_gale(past, counted) and past.is_over()
   }
 }
 
-spec fn is_from_gale(raging: Storm, finished: [Watch]) -> Bool {
-  finished.size == 3
-    and raging.reading.sea == :gale
-    and finished[2].reading() == some(raging.reading)
+spec fn is_from_gale(raging: Storm, counted: [Watch]) -> Bool {
+  counted.size == 3 and raging.reading.sea == :gale and counted[2].reading() == some(raging.reading)
 }
 
 // A storm only passes for fitted if the answers were read, and one-sided answers give it no gaps.
-spec fn is_earned(kind: Kind, finished: [Watch]) -> Bool {
-  findings.of(finished) is some(found) and match found.verdict() {
+spec fn is_earned(kind: Kind, counted: [Watch]) -> Bool {
+  findings.of(counted) is some(found) and match found.verdict() {
     :one_sided => kind == :level
     :mixed => kind != :fitted
     :ahead | :behind | :level => true
   }
 }
 
-// The record: the answers that count so far, for one sea and direction.
+// The record: the answers so far for one sea and direction, with those of an unfinished round.
 spec fn Voyage.answers(self, sea: Sea, heading: Heading) -> [Answer] {
   if Int(sea) < @finished.size { return answers_in(@finished[Int(sea)], heading) }
-  if @phase is :watch(stood) and stood.sea == sea { answers_in(stood, heading) } else { [] }
+  if @phase is :watch(stood) and stood.sea == sea { return answers_in(stood, heading) }
+  @counted_answers(sea, heading)
+}
+
+spec fn Voyage.counted_answers(self, sea: Sea, heading: Heading) -> [Answer] {
+  if @counted.is_empty() { [] } else { answers_in(@counted[Int(sea)], heading) }
 }
 
 spec fn answers_in(stood: Watch, heading: Heading) -> [Answer] {
@@ -93,8 +139,18 @@ spec fn has_same_answers(after: Voyage, before: Voyage) -> Bool {
   }
 }
 
+spec fn has_same_reading(after: Voyage, before: Voyage) -> Bool {
+  after.counted == before.counted and after.counted_before == before.counted_before
+}
+
+// Whether a further round has been dropped, for the last screen as it was left.
+spec fn is_back(after: Voyage, before: Voyage) -> Bool {
+  identical(after.phase, :landfall(before.left_behind)) and has_same_reading(after, before)
+}
+
 spec fn Voyage.storm_frames(self) -> [Flash] {
-  if @phase is :storm(raging) | :landfall(some(raging)) { raging.flashes } else { [] }
+  if @phase is :storm(raging) | :landfall(some(raging)) { return raging.flashes }
+  if @left_behind is some(past) { past.flashes } else { [] }
 }
 
 pub fn Voyage.new() -> Voyage { Voyage {} }
@@ -114,15 +170,24 @@ pub fn Voyage.is_underway(self) -> Bool { @phase is :practice(_) | :watch(_) | :
 
 pub fn Voyage.is_asking(self) -> Bool { @lookout is :asking(_) }
 
-// Whether there are answers, and the screen that shows their reading is still to come.
+// The number of the round that's being stood, unless that's the first.
+pub fn Voyage.further_round(self) -> Int? {
+  if @phase is not :briefing(_) | :watch(_) { return none }
+  (try @counted.first()).round + 1
+}
+
+// Whether there are answers, and the screen that shows their reading is still to come. In a further
+// round, that's only its own.
 pub fn Voyage.has_answers_to_lose(self) -> Bool {
-  spec has_answers = any sea: Sea {
-    any heading: Heading { not @answers(sea, heading).is_empty() }
+  spec has_uncounted = any sea: Sea {
+    any heading: Heading {
+      @answers(sea, heading).size > @counted_answers(sea, heading).size
+    }
   }
 
-  claim result == (has_answers and @phase is not :landfall(_))
+  claim result == (has_uncounted or @phase is :storm_warning | :storm(_))
 
-  if @phase is :landfall(_) { return false }
+  if @phase is :storm_warning | :storm(_) { return true }
   not @finished.is_empty() or (@phase is :watch(stood) and stood.answered() > 0)
 }
 
@@ -200,7 +265,7 @@ pub fn Voyage.proceed(edit self) {
     :instructions => @enter(:practice(0))
     :lesson(taught) =>
       @enter(if taught.next_round() is some(round) { :practice(round) } else { :briefing(:swell) })
-    :briefing(sea) => @enter(:watch(Watch(sea)))
+    :briefing(sea) => @enter(:watch(@counted.get(Int(sea))?.again() else Watch(sea)))
     :storm_warning => @raise_storm(@own_storm())
     :practice(_) | :watch(_) | :storm(_) | :landfall(_) => {}
   }
@@ -213,11 +278,11 @@ pub fn Voyage.skip_practice(edit self) {
 // The storm that follows the watches. The only other that may be watched is the level one.
 pub fn Voyage.own_storm(self) -> Kind {
   // It's as good a fit as the answers have earned, and no worse.
-  claim is_earned(result, @finished)
-  claim (result == :fitted) == is_earned(:fitted, @finished)
-  claim (result == :level) == not is_earned(:rough, @finished)
+  claim is_earned(result, @counted)
+  claim (result == :fitted) == is_earned(:fitted, @counted)
+  claim (result == :level) == not is_earned(:rough, @counted)
 
-  found = findings.of(@finished) else panic("a storm comes after the watches")
+  found = findings.of(@counted) else panic("a storm comes after the watches")
   match found.verdict() {
     :ahead | :behind | :level => :fitted
     :mixed => :rough
@@ -234,14 +299,14 @@ pub fn Voyage.raise_storm(edit self, kind: Kind) {
 
   if @phase is not :storm_warning | :landfall(_) { return }
   if kind != @own_storm() and kind != :level { return }
-  reading = @finished.last()?.reading() else panic("a storm comes after the watches")
+  reading = @counted.last()?.reading() else panic("a storm comes after the watches")
   @enter(:storm(Storm(kind, reading)))
 }
 
 // This waits for no frame, since a picture that stutters can hold up a storm for ever.
 pub fn Voyage.skip_storm(edit self) {
-  // Once the three watches are stood, the last screen is never more than this one step away.
-  claim (@phase is :landfall(_)) == (old @finished.size == 3)
+  // Once a round has counted, the last screen is this one step away, or else `go_back` is.
+  claim (@phase is :landfall(_)) == (old @counted.size == 3 and old @further_round() is none)
   claim if old @phase is :storm_warning | :storm(_) {
     @phase is :landfall(none) and not @is_paused
   } else {
@@ -258,9 +323,10 @@ pub fn Voyage.answer(edit self, said: Side) {
   claim if old @is_asking() { @lookout.flash() is none }
 
   // In a watch, the side that's pressed is added once, with the spark's own sea, direction and
-  // offset. Nothing else in the record changes, and in practice nothing does.
+  // offset. Nothing else in the record changes, and in practice nothing does. The exception is the
+  // answer that ends a one-sided further round.
   claim if old @phase is :watch(_) and old @lookout is :asking(flash) {
-    every sea: Sea {
+    @was_one_sided or every sea: Sea {
       every heading: Heading {
         if sea == flash.sea() and heading == flash.heading() {
           @answers(sea, heading)
@@ -272,6 +338,17 @@ pub fn Voyage.answer(edit self, said: Side) {
     }
   } else {
     has_same_answers(self, old self)
+  }
+
+  claim if old @phase is :watch(stood) and @was_one_sided {
+    stood.round > 1 and stood.answered() == 15 and is_back(self, old self)
+  }
+
+  // The reading changes just when a round is finished, and then it gains that one round.
+  claim if old @phase is :watch(_) and @phase is :storm_warning {
+    @counted_before == old @counted and rounds_in(@counted) == old rounds_in(@counted) + 1
+  } else {
+    has_same_reading(self, old self)
   }
 
   :asking(flash) = @lookout else return
@@ -293,13 +370,78 @@ fn Voyage.count_answer(edit self, take stood: Watch, flash: Flash, said: Side) {
   }
 
   finished = @finished + [stood]
-  phase: Phase = if Sea.all.get(finished.size) is some(sea) {
-    :briefing(sea)
+  if not @counted.is_empty() and is_too_one_sided(finished) {
+    @go_back()
+    @was_one_sided = true
+  } else if Sea.all.get(finished.size) is some(sea) {
+    self = Voyage {
+      phase: :briefing(sea),
+      counted: @counted,
+      counted_before: @counted_before,
+      finished,
+      left_behind: @left_behind,
+    }
   } else {
-    :storm_warning
+    self = Voyage { phase: :storm_warning, counted: finished, counted_before: @counted }
+  }
+}
+
+// The mean liking is only known once all three watches are over.
+fn is_too_one_sided(finished: [Watch]) -> Bool {
+  finished.any(stood => stood.is_one_sided())
+    or (finished.size == Sea.all.size and findings.of(finished)?.verdict() == :one_sided)
+}
+
+// Whether this screen offers a further round.
+pub fn Voyage.can_stay_out(self) -> Bool {
+  claim result
+    == (rounds_in(@counted) < 3 and match @phase {
+      :landfall(_) => findings.of(@counted)?.verdict() != :one_sided
+      :storm_warning => findings.of(@counted)?.verdict() == :mixed
+      else => false
+    })
+
+  if @phase is not :storm_warning | :landfall(_) { return false }
+  if RoundNumber.of(@counted[0].round + 1) is none { return false }
+  match @own_storm() {
+    :fitted => @phase is :landfall(_)
+    :rough => true
+    :level => false
+  }
+}
+
+pub fn Voyage.stay_out(edit self) {
+  claim if old @can_stay_out() {
+    @phase is :briefing(:swell)
+      and @further_round() == rounds_in(@counted) + 1
+      and identical(@left_behind, if old @phase is :landfall(past) { past } else { none })
+  } else {
+    identical(self, old self)
   }
 
-  self = Voyage { phase, finished }
+  if not @can_stay_out() { return }
+  self = Voyage {
+    phase: :briefing(:swell),
+    counted: @counted,
+    counted_before: @counted_before,
+    left_behind: if @phase is :landfall(past) { past } else { none },
+  }
+}
+
+pub fn Voyage.go_back(edit self) {
+  // From anywhere in a further round, this one step drops it all.
+  claim if old @counted.size == 3 and old @phase is :briefing(_) | :watch(_) {
+    is_back(self, old self) and not @was_one_sided
+  } else {
+    identical(self, old self)
+  }
+
+  if @further_round() is none { return }
+  self = Voyage {
+    phase: :landfall(@left_behind),
+    counted: @counted,
+    counted_before: @counted_before,
+  }
 }
 
 // For a spark that wasn't seen. It doesn't count, and another takes its place.
@@ -326,15 +468,23 @@ pub fn Voyage.look_away(edit self) {
   @lookout = :resting(settle_ms + longest_step_ms)
 }
 
-// Only the finished watches are carried from one phase to the next.
+// Only the watches, and the frames to come back to, are carried from one phase to the next.
 fn Voyage.enter(edit self, take phase: Phase) {
-  proved require comes_after(phase, @finished) and @phase is not :watch(_)
+  proved require comes_after(phase, @finished, @counted) and @phase is not :watch(_)
   proved require if phase is :watch(stood) { stood.answered() == 0 }
   proved require if phase is :storm(raging) { raging.flashes.is_empty() }
   proved require if phase is :landfall(some(past)) { past.flashes == @storm_frames() }
   proved require if phase is :storm(raging) | :landfall(some(raging)) {
-    is_earned(raging.kind, @finished)
+    is_earned(raging.kind, @counted)
   }
 
-  self = Voyage { phase, finished: @finished }
+  proved require @left_behind is none or phase is :watch(_)
+
+  self = Voyage {
+    phase,
+    counted: @counted,
+    counted_before: @counted_before,
+    finished: @finished,
+    left_behind: @left_behind,
+  }
 }

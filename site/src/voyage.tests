@@ -48,19 +48,21 @@ fn on_first_watch() -> Ship {
 }
 
 fn Ship.stand_watches(edit self, eye: Eye) {
-  while @voyage.finished.size < 3 {
-    @voyage.proceed()
-    flash = @next_question()
-    @voyage.answer(eye.judge(flash.heading(), flash.offset()))
-  }
+  while @voyage.phase is :briefing(_) | :watch(_) { @answer_next(eye) }
+}
+
+fn Ship.answer_next(edit self, eye: Eye) {
+  @voyage.proceed()
+  flash = @next_question()
+  @voyage.answer(eye.judge(flash.heading(), flash.offset()))
 }
 
 test "a voyage draws eight sparks each way in each sea, and records each as it was drawn" {
   var ship = on_first_watch()
   ship.stand_watches(Eye { lead: 60 })
   expect ship.drawn.size == 48
-  expect ship.voyage.finished.map(stood => stood.sea) == [:swell, :breeze, :gale]
-  for stood in ship.voyage.finished {
+  expect ship.voyage.counted.map(stood => stood.sea) == [:swell, :breeze, :gale]
+  for stood in ship.voyage.counted {
     for (heading, answers) in [(-1, stood.leftward), (1, stood.rightward)] {
       frames = ship.drawn
         .map(flash => flash.frame)
@@ -172,6 +174,78 @@ test "there's no storm before the watches are done" {
   expect ship.voyage.phase is :watch(_)
 }
 
+fn at_landfall(eye: Eye) -> Ship {
+  var ship = on_first_watch()
+  ship.stand_watches(eye)
+  _ = ship.ride_out(ship.voyage.own_storm())
+  ship
+}
+
+test "three rounds count, and each reading has every answer so far" {
+  var ship = at_landfall(Eye { lead: 60 })
+  for round in 2..=3 {
+    before = copy ship.voyage.counted
+    ship.voyage.stay_out()
+    expect ship.voyage.further_round() == round and not ship.voyage.has_answers_to_lose()
+    ship.stand_watches(Eye { lead: 60 })
+    expect ship.voyage.phase is :storm_warning and not ship.voyage.can_stay_out()
+    expect ship.voyage.counted_before == before
+    expect findings.of(ship.voyage.counted)?.sparks == 48 * round
+    ship.voyage.skip_storm()
+    expect ship.voyage.phase is :landfall(none) and ship.voyage.can_stay_out() == (round == 2)
+  }
+
+  ship.voyage.stay_out()
+  expect ship.voyage.phase is :landfall(_)
+}
+
+test "going back from anywhere in a further round leaves the voyage as it was" {
+  var ship = at_landfall(Eye { lead: 60 })
+  before = copy ship.voyage
+  ship.voyage.stay_out()
+  for answers in 0..48 {
+    expect ship.voyage.has_answers_to_lose() == (answers > 0)
+    var leaving = copy ship.voyage
+    leaving.go_back()
+    expect leaving == before
+    ship.answer_next(Eye { lead: 100 })
+  }
+}
+
+test "a further round is dropped as soon as a watch ends one-sided, whichever that is" {
+  fair_watches = each(0, 1, 2)
+  var ship = at_landfall(Eye { lead: 60 })
+  before = copy ship.voyage
+  ship.voyage.stay_out()
+  for _ in 0..16 * fair_watches { ship.answer_next(Eye { lead: 60 }) }
+  for _ in 0..16 { ship.answer_next(Eye { bias: 1000 }) }
+  expect ship.voyage == Voyage { ..before, was_one_sided: true }
+  ship.voyage.stay_out()
+  expect ship.voyage.further_round() == 2 and not ship.voyage.was_one_sided
+}
+
+test "a further round is dropped if it ends with the voyage's mean liking at 100 ms or more" {
+  var ship = at_landfall(Eye { bias: 90 })
+  before = copy ship.voyage
+  ship.voyage.stay_out()
+  for _ in 0..47 { ship.answer_next(Eye { bias: 120 }) }
+  expect ship.voyage.phase is :watch(stood) and stood.sea == :gale
+  ship.answer_next(Eye { bias: 120 })
+  expect ship.voyage == Voyage { ..before, was_one_sided: true }
+}
+
+test "there's no staying out after one-sided answers, and no going back from a first round" {
+  var ship = on_first_watch()
+  ship.voyage.go_back()
+  ship.voyage.stay_out()
+  expect ship.voyage.phase is :watch(_)
+  ship.stand_watches(Eye { bias: 1000 })
+  expect ship.voyage.phase is :storm_warning and not ship.voyage.can_stay_out()
+  ship.voyage.skip_storm()
+  ship.voyage.stay_out()
+  expect ship.voyage.phase is :landfall(_)
+}
+
 type Mishap = wait(u8) | question(Side) | press(Side) | pass | pause | look_away | proceed
 
 test "whatever happens on the way, the voyage can be finished" (mishaps: List<Mishap>) {
@@ -194,5 +268,5 @@ test "whatever happens on the way, the voyage can be finished" (mishaps: List<Mi
   ship.voyage.toggle_pause()
   if ship.voyage.is_paused { ship.voyage.toggle_pause() }
   ship.stand_watches(Eye {})
-  expect ship.voyage.finished.map(stood => stood.sea) == [:swell, :breeze, :gale]
+  expect ship.voyage.counted.map(stood => stood.sea) == [:swell, :breeze, :gale]
 }

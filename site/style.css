@@ -208,6 +208,7 @@ main:has(.landfall) {
 .history h2 { font-family: inherit; }
 .history ul { display: flex; flex-wrap: wrap; gap: 0.6rem; margin: 0; padding: 0; }
 .history li { display: grid; margin: 0; padding: 0.6rem 1rem; border: 1px solid var(--line); border-radius: var(--radius); }
+.report .basis { margin-top: 0.4rem; color: var(--faint-ink); font-size: 1rem; }
 .report tr { --row-background: transparent; }
 #reading { scroll-margin-top: 2rem; }
 .frames { display: grid; grid-template-columns: repeat(3, minmax(0, 1fr)); gap: 0.9rem; }

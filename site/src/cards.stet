@@ -1,5 +1,5 @@
 // What there is to read before and between the watches.
-import ./deck { SkipStorm }
+import ./deck { SkipStorm, StayOut }
 import ./frozen { FrozenFrame }
 import ./game
 import ./history { LastVoyage }
@@ -82,7 +82,9 @@ table advice(sea: Sea) -> Str {
 }
 
 pub view Briefing(sea: Sea) {
-  <Card kicker="Watch {Int(sea) + 1} of {Sea.all.size}" title={sea.title}>
+  live round = if game.trip.further_round() is some(number) { "Round {number} · " } else { "" }
+
+  <Card kicker="{@round}Watch {Int(sea) + 1} of {Sea.all.size}" title={sea.title}>
     <p>{advice(sea)}</p>
     <p>"Many will be too close to call. That means it’s working, so give your best guess."</p>
     <footer>
@@ -93,8 +95,9 @@ pub view Briefing(sea: Sea) {
 }
 
 pub view StormWarning() {
-  // This isn't live, or the answers could be read afresh with each frame.
+  // These aren't live, or the answers could be read afresh with each frame.
   var kind = game.trip.own_storm()
+  var can_stay_out = game.trip.can_stay_out()
 
   <Card kicker="No more questions" title="Here comes the storm">
     <p>
@@ -103,6 +106,7 @@ pub view StormWarning() {
     </p>
     <footer>
       <Proceed>"Ride it out"</Proceed>
+      if @can_stay_out { <StayOut/> }
       <SkipStorm/>
     </footer>
     <small>"Afterward you’ll see the very same frames, frozen."</small>

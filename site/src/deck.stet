@@ -5,12 +5,14 @@ import widgets/shortcuts { KeyCaps }
 import ./estimate { Side }
 import ./game
 import ./taps
+import ./watch { sparks_in_round }
 
 // The title, the progress and the pause button, which keep out of the masthead's way.
 pub view TopBar(title: Str, done: Int, total: Int) {
   <header class="top-bar">
     <div>
       <h1>{title}</h1>
+      if game.trip.further_round() is some(round) { <small>"Round {round}"</small> }
       <div
         class="pips"
         role="progressbar"
@@ -60,6 +62,10 @@ pub view StormCaption() {
 
 pub view SkipStorm() {
   <taps.Button class="ghost" on.press={game.skip_storm()}>"Skip to your reading"</taps.Button>
+}
+
+pub view StayOut() {
+  <taps.Button on.press={game.stay_out()}>"Stay out for {sparks_in_round} more sparks"</taps.Button>
 }
 
 view StartOver() {

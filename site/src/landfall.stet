@@ -9,10 +9,14 @@ import ./wording
 
 pub view Landfall(past: Storm?) {
   live found = findings.of(game.trip.counted)
+  live before = findings.of(game.trip.counted_before)
+  live can_stay_out = game.trip.can_stay_out()
 
   <article class="landfall">
     if past is some(watched) { <FrozenStorm past={watched}/> } else { <SkippedStorm/> }
-    if @found is some(found) { <Report watches={game.trip.counted} found={found}/> }
+    if @found is some(found) {
+      <Report watches={game.trip.counted} found={found} before={@before} can_stay_out={@can_stay_out}/>
+    }
     <History/>
     <footer><button class="primary" on.click={game.start_over()}>"Sail again"</button></footer>
   </article>

@@ -1,9 +1,7 @@
-import json
 import random
 import test_tabs { BrowserTab, becomes_true, css, wait }
-import ./logbook { Logbook }
 import ./players {
-  answer_watches, await_landfall, columns, is_lamp, is_spark, middle, open_page, sparks_done,
+  answer_watches, await_landfall, columns, is_lamp, is_spark, logged, middle, open_page, skip, sparks_done,
   stand_watches,
 }
 import ./sailors { Eye }
@@ -150,13 +148,6 @@ test "someone who only ever says left is given no lead" {
   expect not tab.overflows_horizontally(css("html"))
 }
 
-const skip = "Skip to your reading"
-
-fn logged(tab: BrowserTab) -> List<(Int, Int)> {
-  saved = tab.stored(:local, "logbook") else return []
-  json.decode<Logbook>(saved).entries.map(entry => (entry.lead_ms, entry.margin_ms))
-}
-
 test "a storm that's too slow to have sparks can be skipped, for the whole reading" {
   set_time_limit(300s)
   tab = open_page()
@@ -231,6 +222,7 @@ test "answers that were too one-sided get only a storm with no gaps, and are tol
     expect tab.has_text(css(".story"), words)
   }
 
+  expect tab.texts(css("button")) == ["Ride it out", skip]
   tab.click("Ride it out")
   await_landfall(tab)
   expect tab.texts(css(".frozen strong")) == List.filled(6, "Level with the mast")

@@ -1,6 +1,8 @@
 // Steps that the page tests share.
+import json
 import test_tabs { BrowserTab, TestColor, becomes_true, css, open_tab, role }
 import ./estimate { Answer, Side }
+import ./logbook { Entry, Logbook }
 import ./sailors { Eye }
 import ./swing { Heading }
 
@@ -57,29 +59,51 @@ pub fn stand_watches(tab: BrowserTab, eyes: [Eye; 3], is_distracted: Bool = fals
   answer_watches(tab, is_distracted, (index, heading, offset) => eyes[index].judge(heading, offset))
 }
 
-// Stands all three watches. The page doesn't say where a spark was, so this follows the search
-// that places them. A distracted player also lets two sparks go in each watch.
+// The page doesn't say where a spark was, so a player follows the searches that place them. These
+// are their answers, for each sea and then each direction.
+pub data Notes { series: List<List<Answer>> = List.filled(6, List<Answer>()) }
+
+// Answers the next spark. The judge is given its direction, its offset, and how many have gone that
+// way in this watch.
+pub fn Notes.answer(edit self, tab: BrowserTab, sea: Int, judge: fn(Heading, Int, Int) -> Side) {
+  await_question(tab)
+  is_leftward = tab.name_of(css("#seascape")).ends_with("leftward")
+  heading: Heading = if is_leftward { :leftward } else { :rightward }
+  edit answers = @series[2 * sea + Int(heading)]
+  offset = estimate.next_offset(answers)
+  said = judge(heading, offset, answers.size % 8)
+  answers.push(Answer { offset, said })
+  tab.press(said.name)
+}
+
+// Stands all three watches. A distracted player also lets two sparks go in each watch.
 pub fn answer_watches(tab: BrowserTab, is_distracted: Bool, judge: fn(Int, Heading, Int) -> Side) {
   skip_to_watches(tab)
+  var notes = Notes {}
   for index, speed in [3, 5, 7] {
     expect tab.is_visible("Watch {index + 1} of 3")
     expect tab.is_visible("16 sparks, with the masthead passing at {speed} m/s.")
     tab.click("Take the watch")
-    var leftward = List<Answer>(), rightward = List<Answer>()
     for round in 0..16 {
       if is_distracted and round == 1 { let_spark_go(tab, ["down", "left"]) }
       if is_distracted and round == 15 { let_spark_go(tab, ["escape", "right", "escape", "right"]) }
-      await_question(tab)
-      is_leftward = tab.name_of(css("#seascape")).ends_with("leftward")
-      edit answers = if is_leftward { leftward } else { rightward }
-      offset = estimate.next_offset(answers)
-      said = judge(index, if is_leftward { :leftward } else { :rightward }, offset)
-      answers.push(Answer { offset, said })
-      tab.press(said.name)
+      notes.answer(tab, index, (heading, offset, _) => judge(index, heading, offset))
     }
-
-    expect leftward.size == 8 and rightward.size == 8
   }
+
+  expect notes.series.all(answers => answers.size == 8)
+}
+
+pub const skip = "Skip to your reading"
+
+// The lead and margin of each entry that's saved.
+pub fn logged(tab: BrowserTab) -> List<(Int, Int)> {
+  saved_entries(tab).map(entry => (entry.lead_ms, entry.margin_ms))
+}
+
+pub fn saved_entries(tab: BrowserTab) -> List<Entry> {
+  saved = tab.stored(:local, "logbook") else return []
+  json.decode<Logbook>(saved).entries
 }
 
 pub fn await_landfall(tab: BrowserTab) {

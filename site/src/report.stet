@@ -2,17 +2,21 @@
 import fields
 import extra/data_table { column }
 import ./chart { Chart }
+import ./deck { StayOut }
 import ./findings { Findings }
 import ./watch { Reading, Watch }
 import ./wording { centimeters }
 
-pub view Report(watches: List<Watch>, found: Findings) {
+pub view Report(watches: List<Watch>, found: Findings, before: Findings?, can_stay_out: Bool) {
   <section class="report" id="reading">
     <hgroup>
       <p class="kicker">"Your reading"</p>
       <h2>{wording.verdict_headline(found)}</h2>
+      <p class="basis">"From {found.sparks} sparks"</p>
+      if before is some(earlier) { <p class="basis">{wording.before_this_round(earlier)}</p> }
     </hgroup>
-    <p>{wording.verdict_detail(found)}</p>
+    <p>{wording.verdict_detail(found)} if can_stay_out { {wording.suggestion(found)} }</p>
+    if can_stay_out { <footer><StayOut/></footer> }
     <Chart watches={watches}/>
     <ReadingsTable readings={findings.readings(watches)}/>
     <small>

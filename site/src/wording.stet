@@ -89,6 +89,25 @@ pub fn verdict_detail(found: Findings) -> Text {
   }
 }
 
+// This follows the verdict's detail, while a further round is on offer.
+pub fn suggestion(found: Findings) -> Str {
+  match found.verdict() {
+    :level => " You can also stay out for more sparks, which may bring out a small lead."
+    :mixed => " You can also stay out for more sparks, which may be enough to give a reading."
+    :ahead | :behind | :one_sided => ""
+  }
+}
+
+pub fn before_this_round(earlier: Findings) -> Text {
+  said: Text = match earlier.verdict() {
+    :ahead | :behind | :level => listed(earlier.lead_ms, earlier.margin_ms, earlier.may_be_more())
+    :mixed => "too mixed to read"
+    :one_sided => panic("no round follows one-sided answers")
+  }
+
+  "Before this round: {said}."
+}
+
 // The log's newest entry. It has no room for a margin, so a lead that's within one gets no figure.
 pub fn last_entry(entry: Entry) -> Text {
   claim never panics  // A saved entry may hold any numbers.
@@ -97,16 +116,21 @@ pub fn last_entry(entry: Entry) -> Text {
     return "The last voyage in the log found no clear lead."
   }
 
-  "The last voyage in the log found a lead of {entry.lead_ms} ms{or_more(entry)}."
+  warning = or_more(entry.lead_ms, entry.may_be_more)
+  "The last voyage in the log found a lead of {entry.lead_ms} ms{warning}."
 }
 
 pub fn listed_entry(entry: Entry) -> Text {
-  "{entry.lead_ms} ± {entry.margin_ms} ms{or_more(entry)}"
+  listed(entry.lead_ms, entry.margin_ms, entry.may_be_more)
 }
 
-fn or_more(entry: Entry) -> Str {
-  if not entry.may_be_more { return "" }
-  if entry.lead_ms < 0 { " or further behind" } else { " or more" }
+fn listed(lead_ms: Int, margin_ms: Int, may_be_more: Bool) -> Text {
+  "{lead_ms} ± {margin_ms} ms{or_more(lead_ms, may_be_more)}"
+}
+
+fn or_more(lead_ms: Int, may_be_more: Bool) -> Str {
+  if not may_be_more { return "" }
+  if lead_ms < 0 { " or further behind" } else { " or more" }
 }
 
 pub fn bias_note(found: Findings) -> Text {

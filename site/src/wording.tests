@@ -91,4 +91,5 @@ test "the log says that a lead may be more just when its reading did" (
 
   expect last_entry(entry).ends_with("{lead_ms} ms{warning}.") == (found.verdict() != :level)
   expect listed_entry(entry) == "{lead_ms} ± {found.margin_ms} ms{warning}"
+  expect before_this_round(found) == "Before this round: {listed_entry(entry)}."
 }

@@ -205,6 +205,7 @@ main:has(.landfall) {
 .landfall hgroup :is(h1, h2) { margin-top: 0.3rem; font-size: clamp(1.8rem, 4vw, 2.8rem); line-height: 1.1; outline: none; }
 .landfall section > p { max-width: 44rem; font-size: 1.05rem; line-height: 1.55; }
 .landfall footer { display: flex; flex-wrap: wrap; align-items: center; gap: 0.75rem; }
+.dropped { margin-bottom: -2rem; padding: 0.7rem 1rem; border: 1px solid var(--lamp); border-radius: var(--radius); font-size: 1.05rem; }
 .history h2 { font-family: inherit; }
 .history ul { display: flex; flex-wrap: wrap; gap: 0.6rem; margin: 0; padding: 0; }
 .history li { display: grid; margin: 0; padding: 0.6rem 1rem; border: 1px solid var(--line); border-radius: var(--radius); }

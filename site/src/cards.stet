@@ -1,5 +1,5 @@
 // What there is to read before and between the watches.
-import ./deck { SkipStorm, StayOut }
+import ./deck { GoBack, SkipStorm, StayOut }
 import ./frozen { FrozenFrame }
 import ./game
 import ./history { LastVoyage }
@@ -89,6 +89,7 @@ pub view Briefing(sea: Sea) {
     <p>"Many will be too close to call. That means it’s working, so give your best guess."</p>
     <footer>
       <Proceed>"Take the watch"</Proceed>
+      <GoBack/>
     </footer>
     <small>"{2 * sparks_each_way} sparks, with the masthead passing at {sea.speed} m/s."</small>
   </Card>

@@ -40,7 +40,7 @@ pub view Question() {
     <p role="status">{prompt()}</p>
     <SideButton side={:left}><Icon name={icons.arrow_left}/>"Left"</SideButton>
     if game.trip.is_paused {
-      <StartOver/>
+      <footer><GoBack/><StartOver/></footer>
     } else {
       <button class="ghost missed" aria-disabled={not @is_asking} on.click={game.pass()}>
         "Missed it" <span class="wide-only" aria-hidden="true"><KeyCaps keys="down"/></span>
@@ -66,6 +66,25 @@ pub view SkipStorm() {
 
 pub view StayOut() {
   <taps.Button on.press={game.stay_out()}>"Stay out for {sparks_in_round} more sparks"</taps.Button>
+}
+
+pub view GoBack() {
+  if game.trip.further_round() is not none {
+    <taps.Button class="ghost" on.press={ask_to_go_back()}>"Back to your reading"</taps.Button>
+  }
+}
+
+action ask_to_go_back() {
+  skip if running
+
+  if not game.trip.has_answers_to_lose() or await dialog.confirm(
+    "Leave this round?",
+    detail: "This round’s answers will be lost. Your reading will stay as it was.",
+    accept: "Drop this round",
+    is_destructive: true,
+  ) {
+    game.go_back()
+  }
 }
 
 view StartOver() {

@@ -26,6 +26,7 @@ pub fn toggle_pause() { @trip.toggle_pause() }
 pub fn raise_storm(kind: Kind) { @trip.raise_storm(kind) }
 pub fn skip_storm() { @trip.skip_storm() }
 pub fn stay_out() { @trip.stay_out() }
+pub fn go_back() { @trip.go_back() }
 
 pub fn start_over() {
   @trip = Voyage()

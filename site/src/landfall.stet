@@ -5,6 +5,7 @@ import ./game
 import ./history { History }
 import ./report { Report }
 import ./storm { Storm }
+import ./taps
 import ./wording
 
 pub view Landfall(past: Storm?) {
@@ -13,12 +14,15 @@ pub view Landfall(past: Storm?) {
   live can_stay_out = game.trip.can_stay_out()
 
   <article class="landfall">
+    if game.trip.was_one_sided {
+      <p class="dropped" role="alert">"That round was too one-sided to count."</p>
+    }
     if past is some(watched) { <FrozenStorm past={watched}/> } else { <SkippedStorm/> }
     if @found is some(found) {
       <Report watches={game.trip.counted} found={found} before={@before} can_stay_out={@can_stay_out}/>
     }
     <History/>
-    <footer><button class="primary" on.click={game.start_over()}>"Sail again"</button></footer>
+    <footer><taps.Button class="primary" on.press={game.start_over()}>"Sail again"</taps.Button></footer>
   </article>
 }
 
@@ -54,10 +58,10 @@ view Choices(own_storm_label: Str) {
   live own_storm = game.trip.own_storm()
 
   <footer>
-    <button class="primary" on.click={Window.scroll_to("reading")}>"See your reading"</button>
+    <taps.Button class="primary" on.press={Window.scroll_to("reading")}>"See your reading"</taps.Button>
     if @own_storm != :level {
-      <button on.click={game.raise_storm(@own_storm)}>{own_storm_label}</button>
+      <taps.Button on.press={game.raise_storm(@own_storm)}>{own_storm_label}</taps.Button>
     }
-    <button on.click={game.raise_storm(:level)}>"Watch a storm with no gaps"</button>
+    <taps.Button on.press={game.raise_storm(:level)}>"Watch a storm with no gaps"</taps.Button>
   </footer>
 }

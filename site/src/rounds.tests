@@ -1,12 +1,17 @@
 // Staying out for further rounds, as a player sees it.
 import test_tabs { BrowserTab, css, wait }
-import ./players { Notes, await_landfall, logged, open_page, saved_entries, skip, skip_to_watches }
+import ./players {
+  Notes, await_landfall, await_question, logged, open_page, saved_entries, skip, skip_to_watches,
+  sparks_done,
+}
 import ./sailors { Eye }
 
 with test_tabs
 
 const offer = "Stay out for 48 more sparks"
 const suggestion = "stay out for more sparks"
+const back = "Back to your reading"
+const dropped = "That round was too one-sided to count."
 const sixty = Eye { lead: 60 }
 
 type Player { tab: BrowserTab, notes: Notes = Notes {} }
@@ -16,7 +21,7 @@ fn Player.new(tab: BrowserTab, eye: Eye, slips: [Int] = []) -> Player {
   skip_to_watches(tab)
   var player = Player { tab }
   for sea in 0..3 {
-    expect not tab.screen().lower_ascii().contains("round")
+    expect not tab.screen().lower_ascii().contains("round") and not tab.is_visible(back)
     tab.click("Take the watch")
     player.answer(sea, 16, eye, slips: slips)
   }
@@ -170,4 +175,85 @@ test "two tabs keep an entry each, and a liking for one side is no lead after an
     expect other.has_text(css(".report > p"), suggestion) == (round == 2)
     expect logged(other).map(entry => entry.0) == [0, 62] and saved_entries(other)[1] == renewed
   }
+}
+
+// What the last screen shows of the storm and the reading.
+fn last_screen(tab: BrowserTab) -> List<Text> { tab.texts(css(".landfall > section")) }
+
+test "going back drops the round, and asks first if it has answers" {
+  set_time_limit(600s)
+  tab = open_page()
+  var player = Player(tab, sixty)
+  tab.click("Ride it out")
+  await_landfall(tab)
+  (screen, log, notes) = (last_screen(tab), saved_entries(tab), copy player.notes)
+  expect tab.count(css(".frozen")) == 6 and reading(tab) == [ahead_by(56), "From 48 sparks"]
+
+  for button in [offer, back] { tab.click(button) }
+  expect last_screen(tab) == screen
+  for button in [offer, "Take the watch"] { tab.click(button) }
+  expect not tab.is_visible(back)
+  for button in ["Pause", back] { tab.click(button) }
+  expect last_screen(tab) == screen
+
+  for button in [offer, "Take the watch"] { tab.click(button) }
+  player.answer(0, 16, sixty)
+  for button in [back, "Cancel", "Take the watch"] { tab.click(button) }
+  player.answer(1, 5, sixty)
+  for button in ["Pause", back, "Cancel"] { tab.click(button) }
+  expect tab.is_visible("Paused.") and sparks_done(tab) == 5
+  for button in [back, "Drop this round"] { tab.click(button) }
+  expect last_screen(tab) == screen and saved_entries(tab) == log and not tab.is_visible(dropped)
+  expect tab.is_focused(css("h1"))
+
+  player.notes = notes
+  player.stay_out(2, sixty)
+  tab.click(skip)
+  expect reading(tab) == [ahead_by(62), "From 96 sparks", "Before this round: 56 ± 15 ms."]
+  expect logged(tab) == [(62, 9)]
+}
+
+test "going back to a warning's reading is like skipping its storm" {
+  set_time_limit(600s)
+  tab = open_page()
+  _ = Player(tab, sixty, slips: [4])
+  for button in [offer, back] { tab.click(button) }
+  expect tab.is_visible("The storm was skipped") and tab.is_visible(offer)
+  expect reading(tab) == ["Your answers were too mixed to read", "From 48 sparks"]
+}
+
+test "a reload in a further round asks just when that round has an answer" {
+  set_time_limit(600s)
+  answers = each(0, 1)
+  tab = open_page()
+  var player = Player(tab, sixty)
+  for button in [skip, offer, "Take the watch"] { tab.click(button) }
+  player.answer(0, answers, sixty)
+  await_question(tab)
+  tab.reload()
+  expect tab.browser_messages() == List<Text>.filled(answers, "Leave site?")
+  expect logged(tab) == [(56, 15)]
+}
+
+test "a one-sided round is dropped, and a double click on its last answer presses nothing" {
+  set_time_limit(600s)
+  tab = open_page()
+  var player = Player(tab, sixty)
+  tab.click(skip)
+  (screen, log) = (last_screen(tab), saved_entries(tab))
+  for button in [offer, "Take the watch"] { tab.click(button) }
+  player.answer(0, 15, Eye { bias: 1000 })
+  await_question(tab)
+  tab.click("Left")
+  buttons = tab.texts(css("footer button"))
+  expect tab.is_visible(dropped) and buttons.has(offer) and buttons.has("Sail again")
+  for button in buttons { tab.click(button) }
+  expect tab.is_visible(dropped) and last_screen(tab) == screen and saved_entries(tab) == log
+  expect reading(tab) == [ahead_by(56), "From 48 sparks"]
+
+  wait(1s)
+  tab.click(offer)
+  expect tab.is_visible("Round 2 · Watch 1 of 3")
+  tab.click(back)
+  expect last_screen(tab) == screen and not tab.is_visible(dropped)
 }

@@ -15,12 +15,15 @@ figcaption .level { height: 1rem; }
 .level { width: 2px; background: var(--ink); }
 .mast { width: 2px; background: var(--lamp); }
 
-.strip { position: relative; height: 5.25rem; border-bottom: 1px solid var(--line); }
+.strip { position: relative; box-sizing: content-box; height: calc(5.25rem - 1px); border-bottom: 1px solid var(--line); }
 .strip > span { position: absolute; translate: -50% 0; }
 .strip > .name { top: 0.3rem; translate: none; color: var(--faint-ink); font-size: 0.85rem; }
 .strip > .mast, .strip > .level { top: 1.75rem; bottom: 0; }
 .strip > .leftward { top: 2.4rem; }
 .strip > .rightward { top: 3.75rem; }
+
+/* This line parts the leftward dots from the rightward ones. */
+.stepped::before { content: ""; position: absolute; inset: calc(50% + 0.8rem) 0 auto; border-top: 1px dashed var(--line); }
 
 .ticks { position: relative; height: 2rem; color: var(--faint-ink); font-size: 0.85rem; }
 .ticks span { position: absolute; top: 0.3rem; translate: -50% 0; }

@@ -6,6 +6,8 @@ import ./watch { Watch }
 pub data Dot { heading: Heading, lead_mm: Int, looked_ahead: Bool }
 
 pub fn dots(stood: Watch) -> List<Dot> {
+  claim result.size == stood.leftward.size + stood.rightward.size
+
   stood.leftward.map(answer => dot(answer, :leftward, stood.sea.speed))
     + stood.rightward.map(answer => dot(answer, :rightward, stood.sea.speed))
 }
@@ -16,6 +18,12 @@ fn dot(answer: Answer, heading: Heading, speed: Int) -> Dot {
     lead_mm: answer.offset * speed * heading.sign,
     looked_ahead: (answer.said == :right) == (heading == :rightward),
   }
+}
+
+// A further round's sparks crowd around the level, so then each dot is a step below the one before
+// it, and none can hide another. This is in pixels, for a dot's index in `dots`.
+pub fn drop_px(stood: Watch, index: Int) -> Int {
+  if stood.round == 1 { 0 } else { 5 * index }
 }
 
 // The ends are in ticks from the mast.

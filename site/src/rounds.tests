@@ -62,6 +62,26 @@ fn figures(tab: BrowserTab) -> List<Int> {
     .filter_map(cell => cell.strip_suffix(" ms")?.to_int())
 }
 
+// Every dot is inside its strip and apart from the others, and the directions don't mingle.
+fn check_chart_on_phone(tab: BrowserTab, each_way: Int) {
+  tab.resize(320, 568)
+  expect not tab.overflows_horizontally(css("html"))
+  for sea in ["Long swell", "Stiff breeze", "Full gale"] {
+    strip = ".strip[aria-label^='{sea}']"
+    leftward = tab.bounding_boxes(css("{strip} .leftward"))
+    rightward = tab.bounding_boxes(css("{strip} .rightward"))
+    expect leftward.size == each_way and rightward.size == each_way
+    expect leftward.all(above => rightward.all(below => above.y + above.height < below.y))
+    (frame, dots) = (tab.bounding_box(css(strip)), leftward + rightward)
+    for dot in dots {
+      expect frame.y < dot.y and dot.y + dot.height < frame.y + frame.height
+      expect dots.count(other => (other.x - dot.x).hypot(other.y - dot.y) < 4.5) == 1
+    }
+  }
+
+  tab.resize(400, 520)
+}
+
 test "staying out twice sharpens the reading, and the log keeps only the latest" {
   set_time_limit(600s)
   tab = open_page()
@@ -75,16 +95,13 @@ test "staying out twice sharpens the reading, and the log keeps only the latest"
   tab.click(skip)
   expect reading(tab) == [ahead_by(62), "From 96 sparks", "Before this round: 56 ± 15 ms."]
   expect tab.has_text(css(".report"), "give or take 9 ms") and logged(tab) == [(62, 9)]
-  for sea in ["Long swell", "Stiff breeze", "Full gale"] {
-    for heading in ["leftward", "rightward"] {
-      expect tab.count(css(".strip[aria-label^='{sea}'] .{heading}")) == 16
-    }
-  }
+  check_chart_on_phone(tab, 16)
 
   player.stay_out(3, sixty)
   tab.click(skip)
   expect reading(tab) == [ahead_by(61), "From 144 sparks", "Before this round: 62 ± 9 ms."]
   expect not tab.is_visible(offer) and logged(tab) == [(61, 8)]
+  check_chart_on_phone(tab, 24)
 
   // The next voyage starts from nothing, and has an entry of its own.
   tab.click("Sail again")

@@ -112,7 +112,9 @@ button.primary:hover { background: #ffd697; }
   color: var(--faint-ink);
 }
 
+.top-bar hgroup { display: flex; align-items: baseline; gap: 0.5rem; white-space: nowrap; }
 .top-bar h1 { font-size: 1.2rem; color: inherit; }
+.top-bar p { font-size: 0.85rem; line-height: 1; }
 .top-bar button { color: inherit; }
 .pips { display: flex; gap: 3px; margin-top: 0.4rem; }
 .pips span { width: 6px; height: 6px; border-radius: 50%; background: var(--line); }

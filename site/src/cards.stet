@@ -107,8 +107,8 @@ pub view StormWarning() {
     </p>
     <footer>
       <Proceed>"Ride it out"</Proceed>
-      if @can_stay_out { <StayOut/> }
       <SkipStorm/>
+      if @can_stay_out { <StayOut/> }
     </footer>
     <small>"Afterward you’ll see the very same frames, frozen."</small>
   </Card>

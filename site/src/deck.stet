@@ -11,8 +11,10 @@ import ./watch { sparks_in_round }
 pub view TopBar(title: Str, done: Int, total: Int) {
   <header class="top-bar">
     <div>
-      <h1>{title}</h1>
-      if game.trip.further_round() is some(round) { <small>"Round {round}"</small> }
+      <hgroup>
+        <h1>{title}</h1>
+        if game.trip.further_round() is some(round) { <p>"Round {round}"</p> }
+      </hgroup>
       <div
         class="pips"
         role="progressbar"

@@ -274,3 +274,16 @@ test "a one-sided round is dropped, and a double click on its last answer presse
   tab.click(back)
   expect last_screen(tab) == screen and not tab.is_visible(dropped)
 }
+
+// Lower down, the pips would be beside the masthead in some windows, and they're the lamp's color.
+test "the round's number doesn't push the pips toward the sparks" {
+  set_time_limit(600s)
+  tab = open_page()
+  _ = Player(tab, sixty)
+  tab.resize(320, 568)
+  tab.click("Ride it out")
+  usual = tab.bounding_box(css(".pips")).y
+  for button in [skip, offer, "Take the watch"] { tab.click(button) }
+  expect tab.is_visible("Round 2") and tab.bounding_box(css(".pips")).y.is_near(usual, 1.0)
+  expect not tab.overflows_horizontally(css(".top-bar"))
+}

@@ -79,12 +79,13 @@ pub view GoBack() {
 action ask_to_go_back() {
   skip if running
 
-  if not game.trip.has_answers_to_lose() or await dialog.confirm(
-    "Leave this round?",
-    detail: "This round’s answers will be lost. Your reading will stay as it was.",
-    accept: "Drop this round",
-    is_destructive: true,
-  ) {
+  if not game.trip.has_answers_to_lose()
+      or await dialog.confirm(
+        "Leave this round?",
+        detail: "This round’s answers will be lost. Your reading will stay as it was.",
+        accept: "Drop this round",
+        is_destructive: true,
+      ) {
     game.go_back()
   }
 }

@@ -37,8 +37,9 @@ table standard_errors(round: RoundNumber) -> F64 {
 pub fn readings(watches: [Watch]) -> List<Reading> { watches.filter_map(stood => stood.reading()) }
 
 spec fn got_one_answer(stood: Watch) -> Bool {
+  from = 8 * (stood.round - 1)
   stood.answered() == 16 and any side: Side {
-    every answer in stood.leftward + stood.rightward { answer.said == side }
+    every answer in stood.leftward[from..] + stood.rightward[from..] { answer.said == side }
   }
 }
 
@@ -55,7 +56,13 @@ pub fn of(watches: [Watch]) -> Findings? {
 
   claim if result is some(whole) { whole.margin_ms >= 0 }
 
-  // A watch that only got one answer has measured nothing, so no lead is read from it.
+  // The count that's given is of every answer that the watches have.
+  claim if result is some(whole) {
+    whole.sparks == watches.sum(stood => stood.leftward.size + stood.rightward.size)
+  }
+
+  // A watch that only got one answer in its latest round has measured nothing, so no lead is read
+  // from it.
   claim if result is some(whole) and any stood in watches { got_one_answer(stood) } {
     whole.verdict() == :one_sided
   }
@@ -67,7 +74,7 @@ pub fn of(watches: [Watch]) -> Findings? {
     lead_ms: found.sum(reading => reading.lead_ms()) / found.size,
     margin_ms: cautious(estimate.margin(series, errors: standard_errors(watches[0].round))),
     bias_ms: found.sum(reading => reading.bias_ms()) / found.size,
-    sparks: series.sum(answers => answers.size),
+    sparks: watches.sum(stood => stood.leftward.size + stood.rightward.size),
     is_at_limit: found.any(it => max(it.leftward.abs(), it.rightward.abs()) >= near_limit),
     has_one_sided_watch: watches.any(stood => stood.is_one_sided()),
   }

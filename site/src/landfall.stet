@@ -19,10 +19,17 @@ pub view Landfall(past: Storm?) {
     }
     if past is some(watched) { <FrozenStorm past={watched}/> } else { <SkippedStorm/> }
     if @found is some(found) {
-      <Report watches={game.trip.counted} found={found} before={@before} can_stay_out={@can_stay_out}/>
+      <Report
+        watches={game.trip.counted}
+        found={found}
+        before={@before}
+        can_stay_out={@can_stay_out}
+      />
     }
     <History/>
-    <footer><taps.Button class="primary" on.press={game.start_over()}>"Sail again"</taps.Button></footer>
+    <footer>
+      <taps.Button class="primary" on.press={game.start_over()}>"Sail again"</taps.Button>
+    </footer>
   </article>
 }
 
@@ -58,7 +65,9 @@ view Choices(own_storm_label: Str) {
   live own_storm = game.trip.own_storm()
 
   <footer>
-    <taps.Button class="primary" on.press={Window.scroll_to("reading")}>"See your reading"</taps.Button>
+    <taps.Button class="primary" on.press={Window.scroll_to("reading")}>
+      "See your reading"
+    </taps.Button>
     if @own_storm != :level {
       <taps.Button on.press={game.raise_storm(@own_storm)}>{own_storm_label}</taps.Button>
     }

@@ -1,8 +1,8 @@
 import random
 import test_tabs { BrowserTab, becomes_true, css, wait }
 import ./players {
-  answer_watches, await_landfall, columns, is_lamp, is_spark, logged, middle, open_page, skip, sparks_done,
-  stand_watches,
+  answer_watches, await_landfall, columns, is_lamp, is_spark, logged, middle, open_page, skip,
+  sparks_done, stand_watches,
 }
 import ./sailors { Eye }
 

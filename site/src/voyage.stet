@@ -50,6 +50,12 @@ pub type Voyage {
       and goes_on_from(@finished[i], @counted)
   }
   claim comes_after(@phase, @finished, @counted)
+  // Staying out never makes a reading one-sided, and no one-sided watch of a further round is kept.
+  claim if rounds_in(@counted) > 1 { findings.of(@counted)?.verdict() != :one_sided }
+  claim if not @counted.is_empty() {
+    every stood in @finished { not stood.is_one_sided() }
+  }
+  claim if @was_one_sided { @phase is :landfall(_) }
   claim if @phase is :storm(raging) | :landfall(some(raging)) { is_earned(raging.kind, @counted) }
   claim if @left_behind is some(past) {
     @phase is :briefing(_) | :watch(_)

@@ -74,6 +74,12 @@ pub type Voyage {
   claim every method except [see] { @lookout is :resting(_) or identical(@lookout, old @lookout) }
   // Only the answer that finishes a round changes the reading.
   claim every method except [answer, count_answer] { has_same_reading(self, old self) }
+  // The frames to come back to last for as long as the round does.
+  claim every method {
+    if old @phase is :briefing(_) | :watch(_) and @phase is :briefing(_) | :watch(_) {
+      identical(@left_behind, old @left_behind)
+    }
+  }
   // Only a frame adds to a storm's frames.
   claim every method except [see] {
     @storm_frames().is_empty() or @storm_frames() == old @storm_frames()

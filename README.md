@@ -30,7 +30,7 @@ experimental, and most say nothing about a call that panics.
 - Only tested: that a sweep in which the sea changes gets no spark.
 - Proved: an answer in a watch is kept once, with the side that was given and the sea, direction and
   exact offset of the last spark. An early, repeated or practice answer changes no record, and
-  nothing else in a voyage does. A spark that's missed, paused over or stuttered is let go for good.
+  nothing else in a voyage does, short of dropping a further round. A spark that's missed, paused over or stuttered is let go for good.
 - No answer counts for a spark that came before the tab was last hidden. It's proved that the voyage
   lets the spark go once it's told. That the page tells it, however brief the hiding, is only tested,
   and so is the 1.5 seconds that the player then has to find the star.
@@ -44,20 +44,21 @@ experimental, and most say nothing about a call that panics.
   gives its own answer.
 
 **Leftward and rightward sweeps are equally frequent, so a side preference can't pass for lag.**
-- Proved: a watch gives a reading just when it has eight answers for each direction, and neither
-  direction is ever more than two ahead. A storm is over just when it has kept three sparks each way.
-- Proved: the three watches are stood once each. A watch's figure for each direction is the estimate
-  from its own answers for that direction. Its lead is half their difference, and the voyage's is the
-  mean of the three, each to within a millisecond. The estimate itself is only tested.
-- Proved: if in each watch sparks at the same offset always get the same answer, whichever way the
-  mast is going, every lead is exactly zero. The headline then gives no figure, and any entry in the
-  log has a lead of zero. That covers someone who only ever presses one button.
-- Proved: if any watch only got one answer, the voyage goes unread as too one-sided. That a watch
-  isn't called one-sided with fewer than 14 answers alike is only tested.
+- Proved: a watch gives a reading just when it has eight answers for each direction and round, and
+  neither direction is ever more than two ahead. A storm is over just when it has kept three sparks
+  each way.
+- Proved: the three watches are stood once each in a round. A sea's figure for each direction is the
+  estimate from its own answers for that direction. Its lead is half their difference, and the voyage's
+  is the mean of the three, each to within a millisecond. The estimate itself is only tested.
+- Proved: if in each watch of each round sparks at the same offset always get the same answer,
+  whichever way the mast is going, every lead is exactly zero. The headline then gives no figure, and
+  any entry in the log has a lead of zero. That covers someone who only ever presses one button.
+- Proved: if a watch of the first round only got one answer, the voyage goes unread as too one-sided.
+  That a watch isn't called one-sided with fewer than 14 answers alike is only tested.
 - Proved: the headline only says ahead or behind if the lead is beyond its margin, and then it gives
   that lead. The log gets the same lead and margin, unless the answers went unread.
 - Only tested: that a blurred eye with a liking for one side, whose answers vary, is told of a lead
-  in at most one voyage in twenty, and a guesser in at most one in ten.
+  in at most one voyage in twenty, and a guesser in at most one first round in ten.
 - Only tested: that a real lead is found, which for a sharp eye is to within 16 ms in each watch, and
   that the page shows and logs the findings of the voyage that was just sailed.
 
@@ -68,13 +69,32 @@ experimental, and most say nothing about a call that panics.
 - Only tested: the words that say so, on its warning and over its frozen frames, and which storms
   the last screen offers.
 
-**Once the three watches are stood, the reading can always be reached, and no storm changes it.**
-- Proved: from then on, skipping the storm leads straight to the last screen, paused or not, and
-  nothing in the voyage changes the watches that the reading is made from.
-- Proved: the last screen holds the frames of one finished storm, three each way, or after a skip
-  none at all.
+**The reading comes from every answer in the rounds that counted, and from no other.**
+- Proved: it has eight answers for each sea, direction and counted round, and there are at most three
+  rounds. A further round keeps the earlier answers, and places each spark from all those before it in
+  that sea and direction. Only the answer that finishes a round changes the reading's watches, and
+  the ones that they replace are kept, for "Before this round".
+- Proved: the voyage takes a further round just when fewer than three have counted, and it's on the
+  last screen with answers that aren't too one-sided, or on the warning with answers that are too
+  mixed. Staying out never leaves a reading that's too one-sided.
+- Only tested: that a further round is dropped just when it's too one-sided, that the margin uses
+  every round, and the offer, the count and "Before this round" as the page shows them.
+
+**Once a round has counted, the reading can always be reached, and no storm or dropped round changes
+it.**
+- Proved: from then on, the last screen is one step away, paused or not. That's skipping the storm, or
+  going back from a further round.
+- Proved: the last screen holds the frames of one finished storm, three each way, from the present
+  reading, or after a skip none at all. A dropped round brings back the ones that were left.
 - Only tested: that "Skip to your reading" is on the warning and in every storm, however slow the
-  picture is, and that a voyage is logged just once.
+  picture is, and that "Back to your reading" is on a further round's briefings and in its pauses, and
+  asks first if the round has answers.
+
+**The log has at most one entry for a voyage, which is its latest reading.**
+- Proved: writing a reading takes out that voyage's entry, and puts the new one on top if the answers
+  were read. The others keep their figures and their order, though only ten entries are kept.
+- Only tested: that each voyage has an id of its own, in any tab, and that the page writes to the log
+  just when a round counts.
 
 **Sparks stay small and well separated in time.**
 - Proved: any two sparks that a stage makes are at least 1.5 seconds apart, so none lasts for two
@@ -85,21 +105,43 @@ experimental, and most say nothing about a call that panics.
   spark's halo is at most a twentieth of the window's shorter side, that it lights nothing else, and
   that sparks do keep coming.
 
-**The margin of error holds the true lead in at least nine voyages out of ten.** This is only tested,
-on 2,000 simulated voyages for each of seven eyes, and again on just those in which the margin is shown.
-The eyes press the wrong button once in fifty. An eye's blur is the offset that it gets right about
-three times in four. The test has leads of up to 130 ms with blurs from 8 to 35 ms, and a lead of 80
-with a blur of 50, which only just passes.
+**After each round, the margin holds the true lead in at least nine voyages out of ten.** This is only
+tested, on 2,000 simulated voyages for each of seven eyes, and again on just those in which the margin
+is shown. The eyes press the wrong button once in fifty. An eye's blur is the offset that it gets right
+about three times in four. The test has leads of up to 130 ms with blurs from 8 to 35 ms, and a lead of
+80 with a blur of 50, which only just passes in its first round.
 
 It doesn't hold beyond that range. A large or blurred lead reads low, as 130 ms with a blur of 50
-reads about 100, and the margin that's shown to that eye holds about three times in four. It also falls
-short as a level nears the widest offset. Once one reads 145 ms, a headline's figure comes with a
-warning that it may be more. The first screen and the list of voyages then say "or more" of that
-entry, or "or further behind" if its lead is negative, which is only tested. An entry that was saved
-without that mark gets no such words.
+reads about 100 after one round, and the margin that's shown to that eye then holds about three times
+in four. It also falls short as a level nears the widest offset, and for a lead beyond that offset,
+staying out narrows the margin around a figure that's too low. Once a level reads 145 ms, a headline's
+figure comes with a warning that it may be more. The first screen, the list of voyages and "Before this
+round" then say "or more", or "or further behind" of a negative lead, which is only tested. An entry
+that was saved without that mark gets no such words.
 
-The chart's axis is proved to reach every spark and level. The rest of it, the captions and the table
-are only tested.
+**Staying out is worth the time, and can't manufacture a lead.** An eye with a lead of 40 ms and a blur
+of 35 gets a figure after two rounds in at least three voyages out of four. An eye with none, and a
+blur of up to 50 ms, gets one after any of its three rounds in at most one voyage in twenty. Both are
+only tested, on 2,000 voyages for each eye.
+
+This table is from 10,000 other voyages for each eye, which always stays out, and stands a dropped
+round again. Three figures are for after one, two and three rounds.
+
+| Lead | Blur | Gets a figure, % | After any round, % | The margin that's shown holds, % |
+|-:|-:|-|-:|-|
+| 0 | 8 | 0.5, 0.2, 0.1 | 0.8 | 99, 99, 99 |
+| 0 | 18 | 1.4, 1.3, 0.6 | 2.8 | 98, 98, 99 |
+| 0 | 35 | 1.7, 1.3, 0.7 | 2.8 | 97, 98, 99 |
+| 0 | 50 | 2.1, 1.7, 1.2 | 3.6 | 96, 97, 98 |
+| 10 | 8 | 25, 61, 80 | 87 | 99, 99, 99 |
+| 40 | 35 | 48, 80, 92 | 94 | 96, 97, 98 |
+| 80 | 50 | 47, 65, 73 | 82 | 90, 95, 96 |
+| 130 | 35 | 65, 88, 94 | 97 | 93, 99, 99 |
+| 130 | 50 | 43, 65, 74 | 81 | 78, 95, 99 |
+| 170 | 25 | 85, 99, 100 | 100 | 41, 19, 17 |
+
+The chart is proved to be given a dot for each answer, and its axis to reach every spark and level. The
+rest of it, the captions and the table are only tested.
 
 ## Staying out
 
@@ -112,11 +154,12 @@ are only tested.
 - "Back to your reading" drops the round. So does a watch with 14 of its own 16 answers alike, or a
   round that ends with the voyage's mean liking at 100 ms or more. A dropped round changes neither the
   reading, the storm nor the log, and doesn't use up one of the three.
-- The log has at most one entry for a voyage, which is its latest reading. Entries that were saved
-  without a count of sparks had 48.
-- An eye with no lead, and a blur of up to 50 ms, gets a figure after any of its three rounds in at most
-  one voyage in twenty. The margin holds nine times in ten after each round. An eye with a lead of 40 ms
-  and a blur of 35 gets a figure after two rounds in at least three voyages out of four.
+- "That round was too one-sided to count." heads the last screen until the player next leaves it. It
+  doesn't come back with "Back to your reading", where it would seem to speak of the wrong round.
+- The margin spans 2 standard errors after one round, 2.2 after two and 2.5 after three, since each
+  round is another chance of a false lead. Sparks are placed in the same way in every round.
+- After a further round, each of the chart's dots is a step below the one before it, so none is hidden.
+- Entries in the log that were saved without a count of sparks had 48.
 
 ## What the brief left open
 
@@ -138,7 +181,8 @@ are only tested.
 - The margin is wider for levels that are far from the mast, since the search pulls those toward zero.
   One that comes to between 30 and 40 ms is given as 40.
 - The last ten readings are kept in the browser. A voyage in progress doesn't survive a reload, so
-  from its first counted answer until the last screen, the browser asks before leaving.
+  from its first counted answer until the last screen, the browser asks before leaving. A reload also
+  ends the chance to stay out.
 - With reduced motion, the ship only rolls while there are sparks to watch.
 
 ## The code

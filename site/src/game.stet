@@ -12,8 +12,9 @@ import ./voyage { Voyage }
 pub var trip = Voyage()
 pub live log = storage.slot("logbook", Logbook {})
 
-// Other tabs write to the log too, so this voyage's entry isn't always the newest.
-var trip_id = new_id()
+// Other tabs write to the log too, so this voyage's entry isn't always the newest. It gets its id
+// when its first round is over.
+var trip_id: Uuid? = none
 
 // The answer that has just been given, which stays lit for a moment.
 pub var just_said: Side? = none
@@ -30,10 +31,8 @@ pub fn go_back() { @trip.go_back() }
 
 pub fn start_over() {
   @trip = Voyage()
-  @trip_id = new_id()
+  @trip_id = none
 }
-
-fn new_id() -> Uuid { uuid.v4(Random.bytes(16)) }
 
 pub fn answer(said: Side) {
   if not @trip.is_asking() { return }
@@ -44,7 +43,9 @@ pub fn answer(said: Side) {
 
 fn write_log() {
   found = findings.of(@trip.counted) else panic("the log is written after the watches")
-  (id, now) = (@trip_id, Clock.now())
+  id = @trip_id else uuid.v4(Random.bytes(16))
+  @trip_id = id
+  now = Clock.now()
   @log.change(book => book.record(id, found, now))
 }
 

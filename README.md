@@ -5,6 +5,7 @@ measures that in your own eyes, on a rolling ship at night, in about four minute
 
 Hold your eyes on the bright star. When a blue spark flashes, say whether it was left or right of the
 masthead lamp, with the buttons or the ← and → keys. ↓ says that you missed it, and Escape pauses.
+If you press the wrong side in a watch, press the other one before the next question comes up.
 After some practice there are three watches of 16 sparks, at 3, 5 and 7 m/s. Then comes a storm whose
 sparks are placed to look attached to the mast, its frames frozen to show the gaps, and your reading.
 You can skip the storm at any point. Those three watches are a round, and you can stay out for two more
@@ -142,6 +143,20 @@ round again. Three figures are for after one, two and three rounds.
 
 The chart is proved to be given a dot for each answer, and its axis to reach every spark and level. The
 rest of it, the captions and the table are only tested.
+
+## Putting a slip right
+
+- In a watch of any round, from an answer until the next question comes up, pressing the other side
+  changes that answer, by key or by button, as often as the player likes. It counts once, as the side
+  that was pressed last.
+- The new side lights up in place of the first. The pips and the prompt stay as they are, and the
+  buttons are dim between questions as ever.
+- Pressing the side that stands does nothing, and nor does a key that's held down.
+- After a change the player has half a second to find the star. A spark that has flashed but hasn't
+  been asked about is let go, since it may have been placed from the old answer.
+- A pause makes an answer final. So does hiding the tab, since no answer counts for a spark from before
+  that. A stutter doesn't, as it brings no question.
+- The answer that ends a watch is final, and so is a practice answer.
 
 ## Staying out
 

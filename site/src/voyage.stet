@@ -36,6 +36,8 @@ pub type Voyage {
   // The picture has stalled since the last question.
   pub readonly has_stuttered: Bool = false,
   lookout: Lookout = :resting(settle_ms),
+  // The direction of the latest answer, for as long as that answer can be changed.
+  changeable: Heading? = none,
 }
   // The reading has as many leftward sweeps as rightward ones in each sea, eight for each round.
   claim @counted.size == 0 or @counted.size == 3
@@ -69,8 +71,19 @@ pub type Voyage {
   // A spark that's awaited or held is one that this phase wants, so its answer won't be refused.
   claim if @lookout is :watching(aims) { aims == @aims() }
   claim if @lookout.flash() is some(flash) { Cue { sea: @sea(), aims: @aims() }.asks_for(flash) }
+  // An answer can only be changed in its own watch, before any pause or further question.
+  claim if @changeable is some(heading) {
+    @phase is :watch(stood) and stood.last_answer(heading) is not none
+  }
+  claim if @is_paused or @is_asking() { @changeable is none }
+  // An answer that's final stays so.
+  claim every method except [answer, count_answer] {
+    @changeable is none or @changeable == old @changeable
+  }
   // Only a press changes the record, and only a frame brings a spark or a question.
-  claim every method except [answer, count_answer, go_back] { has_same_answers(self, old self) }
+  claim every method except [answer, count_answer, change_answer, go_back] {
+    has_same_answers(self, old self)
+  }
   claim every method except [see] { @lookout is :resting(_) or identical(@lookout, old @lookout) }
   // Only the answer that finishes a round changes the reading.
   claim every method except [answer, count_answer] { has_same_reading(self, old self) }
@@ -243,7 +256,10 @@ pub fn Voyage.see(edit self, frame: Frame) {
   if @is_paused or not @is_underway() { return }
   if @lookout.is_upset_by(frame) { @has_stuttered = true }
   @lookout = @lookout.after(frame, () => @aims())
-  if @lookout is :asking(_) { @has_stuttered = false }
+  if @lookout is :asking(_) {
+    @has_stuttered = false
+    @changeable = none
+  }
 
   // A storm keeps each spark in place of asking about it, and ends a moment after the last one.
   if edit @phase is :storm(raging) and @lookout is :asking(flash) {
@@ -329,7 +345,7 @@ pub fn Voyage.skip_storm(edit self) {
 }
 
 pub fn Voyage.answer(edit self, said: Side) {
-  // Pressing a button early, or twice, does nothing.
+  // Pressing a button early, or twice, adds no answer.
   claim if not old @is_asking() { identical(self, old self) }
   claim not @is_asking()
   claim if old @is_asking() { @lookout.flash() is none }
@@ -378,6 +394,7 @@ fn Voyage.count_answer(edit self, take stood: Watch, flash: Flash, said: Side) {
   stood.record(flash, said)
   if stood.reading() is none {
     @phase = :watch(stood)
+    @changeable = flash.heading()
     return
   }
 
@@ -402,6 +419,22 @@ fn Voyage.count_answer(edit self, take stood: Watch, flash: Flash, said: Side) {
 fn is_too_one_sided(finished: [Watch]) -> Bool {
   finished.any(stood => stood.is_one_sided())
     or (finished.size == Sea.all.size and findings.of(finished)?.verdict() == :one_sided)
+}
+
+pub fn Voyage.can_change_to(self, said: Side) -> Bool {
+  (:watch(stood), some(heading)) = (@phase, @changeable) else return false
+  stood.last_answer(heading)?.said != said
+}
+
+// A spark that's awaited or has just flashed is let go, since it may have been placed from the
+// answer as it was.
+pub fn Voyage.change_answer(edit self, said: Side) {
+  if not @can_change_to(said) { return }
+  if edit @phase is :watch(stood) and @changeable is some(heading) {
+    stood.change_last_answer(heading, said)
+  }
+
+  @lookout = :resting(rest_ms)
 }
 
 // Whether this screen offers a further round.
@@ -463,21 +496,24 @@ pub fn Voyage.pass(edit self) {
   if @is_asking() { @lookout = :resting(rest_ms) }
 }
 
-// A question doesn't outlast a pause, since its spark will have been forgotten.
+// Neither a question nor the chance to change an answer outlasts a pause, since the spark will have
+// been forgotten.
 pub fn Voyage.toggle_pause(edit self) {
   claim @is_paused != old @is_paused and @lookout.flash() is none
 
   @is_paused = not @is_paused
   @lookout = :resting(settle_ms)
+  @changeable = none
 }
 
-// Nor does it outlast a look at another tab. The first frame after that counts up to one step of
+// Nor do they outlast a look at another tab. The first frame after that counts up to one step of
 // the time away, so the rest is longer by that much.
 pub fn Voyage.look_away(edit self) {
   claim @lookout.flash() is none
   claim identical(@phase, old @phase) and @is_paused == old @is_paused
 
   @lookout = :resting(settle_ms + longest_step_ms)
+  @changeable = none
 }
 
 // Only the watches, and the frames to come back to, are carried from one phase to the next.

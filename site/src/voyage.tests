@@ -246,7 +246,67 @@ test "there's no staying out after one-sided answers, and no going back from a f
   expect ship.voyage.phase is :landfall(_)
 }
 
-type Mishap = wait(u8) | question(Side) | press(Side) | pass | pause | look_away | proceed
+fn Ship.stood(self) -> Watch {
+  if @voyage.phase is :watch(stood) { stood } else { panic("there's no watch") }
+}
+
+fn Ship.sides(self) -> List<Side> {
+  stood = @stood()
+  (stood.leftward + stood.rightward).map(answer => answer.said)
+}
+
+test "a change at any time before the next question is as if that side had just been pressed" {
+  var ship = on_first_watch()
+  for _ in 0..each(0, 1, 2, 14) { ship.answer_next(Eye { lead: 60 }) }
+  _ = ship.next_question()
+  var sure = copy ship.voyage
+  sure.answer(:right)
+  ship.voyage.answer(:left)
+  while not ship.voyage.is_asking() {
+    var changed = copy ship.voyage
+    changed.change_answer(:left)
+    expect changed == ship.voyage
+    for said in [Side.right, :left, :right] { changed.change_answer(said) }
+    expect changed == sure
+    ship.tick()
+  }
+
+  expect not ship.voyage.can_change_to(:right)
+}
+
+test "a change lets go of a spark that has just flashed, and gives half a second's rest" {
+  var ship = on_first_watch()
+  _ = ship.next_question()
+  ship.voyage.answer(:left)
+  _ = ship.next_flash()
+  ship.voyage.change_answer(:right)
+  for _ in 0..25 {
+    expect ship.voyage.cue().aims == Aims {} and not ship.voyage.is_asking()
+    ship.tick()
+  }
+
+  expect ship.voyage.cue().aims == ship.stood().aims() and ship.sides() == [:right]
+}
+
+test "an answer can still be changed after a stall, which brings no question" {
+  var ship = on_first_watch()
+  _ = ship.next_question()
+  ship.voyage.answer(:left)
+  _ = ship.next_flash()
+  ship.tick(300)
+  ship.voyage.change_answer(:right)
+  expect ship.voyage.has_stuttered and ship.sides() == [:right]
+}
+
+type Mishap =
+  | wait(u8)
+  | question(Side)
+  | press(Side)
+  | change(Side)
+  | pass
+  | pause
+  | look_away
+  | proceed
 
 test "whatever happens on the way, the voyage can be finished" (mishaps: List<Mishap>) {
   var ship = on_first_watch()
@@ -258,6 +318,7 @@ test "whatever happens on the way, the voyage can be finished" (mishaps: List<Mi
         ship.voyage.answer(said)
       }
       :press(said) => ship.voyage.answer(said)
+      :change(said) => ship.voyage.change_answer(said)
       :pass => ship.voyage.pass()
       :pause => ship.voyage.toggle_pause()
       :look_away => ship.voyage.look_away()
@@ -269,4 +330,35 @@ test "whatever happens on the way, the voyage can be finished" (mishaps: List<Mi
   if ship.voyage.is_paused { ship.voyage.toggle_pause() }
   ship.stand_watches(Eye {})
   expect ship.voyage.counted.map(stood => stood.sea) == [:swell, :breeze, :gale]
+}
+
+// The model is the sides that were pressed, in order, and whether the last of them is still open.
+test "a watch has the side that was last pressed in time for each spark" (mishaps: List<Mishap>) {
+  var ship = on_first_watch(), model = List<(Flash, Side)>(), is_open = false
+  for mishap in mishaps {
+    if model.size == 15 { break }
+    match mishap {
+      :wait(ms) => for _ in 0..20 { ship.tick(ms) }
+      :question(_) => for _ in 0..300 { ship.tick() }
+      :press(_) | :change(_) => {}
+      :pass => ship.voyage.pass()
+      :pause => ship.voyage.toggle_pause()
+      :look_away => ship.voyage.look_away()
+      :proceed => ship.voyage.proceed()
+    }
+
+    if ship.voyage.is_asking() or mishap is :pause | :look_away { is_open = false }
+    if mishap is :question(said) | :press(said) and ship.voyage.is_asking() {
+      ship.voyage.answer(said)
+      model.push((ship.drawn[ship.drawn.size - 1], said))
+      is_open = true
+    } else if mishap is :change(said) {
+      ship.voyage.change_answer(said)
+      if is_open { model[model.size - 1].1 = said }
+    }
+
+    var sure = Watch(:swell)
+    for (flash, said) in model { sure.record(flash, said) }
+    expect ship.stood() == sure and ship.answered() == model.size
+  }
 }

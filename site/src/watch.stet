@@ -93,6 +93,20 @@ pub fn Watch.record(edit self, flash: Flash, said: Side) {
   answers.push(Answer { offset: flash.offset(), said })
 }
 
+// The latest answer for a direction, unless it's from an earlier round.
+pub fn Watch.last_answer(self, heading: Heading) -> Answer? {
+  answers = if heading == :leftward { @leftward } else { @rightward }
+  if answers.size > @carried() { answers[answers.size - 1] } else { none }
+}
+
+// No spark has been counted since that answer, so the search is as if it had always been this side.
+pub fn Watch.change_last_answer(edit self, heading: Heading, said: Side) {
+  proved require @last_answer(heading) is not none
+
+  edit answers = if heading == :leftward { @leftward } else { @rightward }
+  answers[answers.size - 1].said = said
+}
+
 // What a finished watch found: the offset that looked level in each direction.
 pub data Reading { sea: Sea, leftward: Offset, rightward: Offset }
 

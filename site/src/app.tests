@@ -12,7 +12,7 @@ test "a spark can be answered by button or by key, and only once" {
   tab.double_click("Left")
   expect sparks_done(tab) == 1 and tab.texts(css(".said")) == ["Left"]
   await_question(tab)
-  for key in ["right", "left"] { tab.press(key) }
+  for key in ["right", "right"] { tab.press(key) }
   expect sparks_done(tab) == 2 and tab.texts(css(".said")) == ["Right"]
   expect tab.count(css(".pips span")) == 16
 }

@@ -10,13 +10,13 @@ with test_tabs
 const frame_ms = 50
 
 // When a spark was painted, and how many centimeters it was to the right of the lamp and the star.
-data Sighting { at: Int, gap: F64, place: F64 }
+pub data Sighting { at: Int, gap: F64, place: F64 }
 
-type Film { tab: BrowserTab, now: Int = 0, sightings: List<Sighting> = [] }
+pub data Film { tab: BrowserTab, now: Int = 0, sightings: List<Sighting> = [] }
 
 // A tab also gets a frame at the end of each wait. So the waits have to end on its own frames, or
 // there would be others between them that go unseen.
-fn Film.new(tab: BrowserTab, opened: Moment) -> Film {
+pub fn Film.new(tab: BrowserTab, opened: Moment) -> Film {
   tab.resize(400, 520, pixel_ratio: 0.6)  // A coarser canvas is quicker to read.
   tab.set_frame_rate(1000 / frame_ms)
   wait(Duration.from_ms(frame_ms - (Clock.now() - opened).ms() % frame_ms))
@@ -39,7 +39,7 @@ fn Film.take_frame(edit self) {
   @sightings.push(Sighting { at: @now, gap: 2.0 * (spark - lamp), place: 2.0 * (spark - 200.0) })
 }
 
-fn Film.roll_until(edit self, is_done: fn(Film) -> Bool) {
+pub fn Film.roll_until(edit self, is_done: fn(Film) -> Bool) {
   for _ in 0..30_000 / frame_ms {
     if is_done(self) { return }
     @take_frame()
@@ -48,14 +48,14 @@ fn Film.roll_until(edit self, is_done: fn(Film) -> Bool) {
   panic("it didn't happen in thirty seconds")
 }
 
-fn Film.roll_to_spark(edit self) {
+pub fn Film.roll_to_spark(edit self) {
   count = @sightings.size
   @roll_until(film => film.sightings.size > count)
 }
 
 fn Film.roll_to_landfall(edit self) { @roll_until(film => film.tab.count(css(".frozen")) > 0) }
 
-fn Film.roll_for(edit self, ms: Int) {
+pub fn Film.roll_for(edit self, ms: Int) {
   for _ in 0..ms / frame_ms { @take_frame() }
 }
 

@@ -16,7 +16,7 @@ pub live log = storage.slot("logbook", Logbook {})
 // when its first round is over.
 var trip_id: Uuid? = none
 
-// The answer that has just been given, which stays lit for a moment.
+// The answer that has just been given or changed, which stays lit for a moment.
 pub var just_said: Side? = none
 
 pub fn see(frame: Frame) { @trip.see(frame) }
@@ -35,10 +35,14 @@ pub fn start_over() {
 }
 
 pub fn answer(said: Side) {
-  if not @trip.is_asking() { return }
-  @trip.answer(said)
-  acknowledge(said)
-  if @trip.phase is :storm_warning { write_log() }
+  if @trip.is_asking() {
+    @trip.answer(said)
+    acknowledge(said)
+    if @trip.phase is :storm_warning { write_log() }
+  } else if @trip.can_change_to(said) {
+    @trip.change_answer(said)
+    acknowledge(said)
+  }
 }
 
 fn write_log() {

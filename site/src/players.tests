@@ -66,6 +66,11 @@ pub data Notes { series: List<List<Answer>> = List.filled(6, List<Answer>()) }
 // Answers the next spark. The judge is given its direction, its offset, and how many have gone that
 // way in this watch.
 pub fn Notes.answer(edit self, tab: BrowserTab, sea: Int, judge: fn(Heading, Int, Int) -> Side) {
+  tab.press(@decide(tab, sea, judge).name)
+}
+
+// The same, but it's left to the caller to press the side.
+pub fn Notes.decide(edit self, tab: BrowserTab, sea: Int, judge: fn(Heading, Int, Int) -> Side) -> Side {
   await_question(tab)
   is_leftward = tab.name_of(css("#seascape")).ends_with("leftward")
   heading: Heading = if is_leftward { :leftward } else { :rightward }
@@ -73,7 +78,7 @@ pub fn Notes.answer(edit self, tab: BrowserTab, sea: Int, judge: fn(Heading, Int
   offset = estimate.next_offset(answers)
   said = judge(heading, offset, answers.size % 8)
   answers.push(Answer { offset, said })
-  tab.press(said.name)
+  said
 }
 
 // Stands all three watches. A distracted player also lets two sparks go in each watch.

@@ -8,16 +8,16 @@ import ./sailors { Eye }
 
 with test_tabs
 
-const offer = "Stay out for 48 more sparks"
+pub const offer = "Stay out for 48 more sparks"
 const suggestion = "stay out for more sparks"
 const back = "Back to your reading"
-const dropped = "That round was too one-sided to count."
-const sixty = Eye { lead: 60 }
+pub const dropped = "That round was too one-sided to count."
+pub const sixty = Eye { lead: 60 }
 
-type Player { tab: BrowserTab, notes: Notes = Notes {} }
+pub data Player { tab: BrowserTab, notes: Notes = Notes {} }
 
 // Comes aboard and stands a first round, which ends at the storm's warning.
-fn Player.new(tab: BrowserTab, eye: Eye, slips: [Int] = []) -> Player {
+pub fn Player.new(tab: BrowserTab, eye: Eye, slips: [Int] = []) -> Player {
   skip_to_watches(tab)
   var player = Player { tab }
   for sea in 0..3 {
@@ -52,12 +52,12 @@ fn Player.stay_out(edit self, round: Int, eye: Eye, slips: [Int] = []) {
 }
 
 // The reading's headline, its count, and what it was before.
-fn reading(tab: BrowserTab) -> List<Text> { tab.texts(css(".report h2, .report .basis")) }
+pub fn reading(tab: BrowserTab) -> List<Text> { tab.texts(css(".report h2, .report .basis")) }
 
-fn ahead_by(ms: Int) -> Text { "Your eye runs {ms} ms ahead of the world" }
+pub fn ahead_by(ms: Int) -> Text { "Your eye runs {ms} ms ahead of the world" }
 
 // Each sea's leftward and rightward figures in the table.
-fn figures(tab: BrowserTab) -> List<Int> {
+pub fn figures(tab: BrowserTab) -> List<Int> {
   tab.texts(css(".report td:nth-child(3), .report td:nth-child(4)"))
     .filter_map(cell => cell.strip_suffix(" ms")?.to_int())
 }

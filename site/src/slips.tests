@@ -1,7 +1,12 @@
 // Putting a slip right, as a player sees it.
 import test_tabs { BrowserTab, css, role, wait }
+import ./estimate { Side }
 import ./film { Film }
-import ./players { await_question, begin_first_watch, open_page, question, sparks_done }
+import ./players {
+  await_question, begin_first_watch, logged, open_page, question, skip, skip_to_watches,
+  sparks_done,
+}
+import ./rounds { Player, ahead_by, dropped, figures, offer, reading, sixty }
 
 with test_tabs
 
@@ -135,4 +140,135 @@ test "a practice answer is final" {
   wait(at_once)
   tab.press("right")
   expect tab.texts(css("h1")) == ["Yes, it was on the left"]
+}
+
+fn other(side: Side) -> Side {
+  if side == :left { :right } else { :left }
+}
+
+type Input = keys | buttons
+
+fn Input.press(self, tab: BrowserTab, side: Side) {
+  match self {
+    :keys => tab.press(side.name)
+    :buttons => tab.click(if side == :left { "Left" } else { "Right" })
+  }
+}
+
+// A sharp eye with a lead of 60 stands a watch, and the last side that it pressed is returned.
+// `slips` are the sparks each way, counting from 1, that get the wrong side first.
+fn answer_watch(edit player: Player, sea: Int, input: Input, slips: [Int]) -> Side {
+  var said = Side.left
+  for _ in 0..16 {
+    var is_slip = false
+    said = player.notes.decide(player.tab, sea, (heading, offset, done) => {
+      is_slip = slips.has(done + 1)
+      sixty.judge(heading, offset)
+    })
+
+    if is_slip {
+      input.press(player.tab, other(said))
+      wait(at_once)
+    }
+
+    input.press(player.tab, said)
+  }
+
+  said
+}
+
+// Each dot's direction, answer and place, and each strip's level.
+fn chart(tab: BrowserTab) -> List<(Text?, Text?)> {
+  var marks = List<(Text?, Text?)>()
+  for strip in 1..=3 {
+    spans = ".strip:nth-of-type({strip}) span"
+    for index in 1..=tab.count(css(spans)) {
+      mark = css("{spans}:nth-child({index})")
+      marks.push((tab.attribute(mark, "class"), tab.attribute(mark, "style")))
+    }
+  }
+
+  marks
+}
+
+fn check_first_reading(tab: BrowserTab) {
+  expect tab.has_text(css(".story"), "fitted to your eye")
+  tab.click(skip)
+  expect reading(tab) == [ahead_by(56), "From 48 sparks"] and logged(tab)[0] == (56, 15)
+  expect tab.has_text(css(".report"), "give or take 15 ms")
+  expect figures(tab) == [59, 53, 59, 53, 59, 53]
+}
+
+// rounds.tests has the same slips left as they are, which are too mixed to read.
+test "slips that are put right give the reading and chart of an eye that never slipped" {
+  set_time_limit(600s)
+  tab = open_page()
+  skip_to_watches(tab)
+  var player = Player { tab }
+  for sea in 0..3 {
+    tab.click("Take the watch")
+    _ = answer_watch(edit player, sea, :keys, [4])
+  }
+
+  check_first_reading(tab)
+  mended = chart(tab)
+  tab.click("Sail again")
+  _ = Player(tab, sixty)
+  check_first_reading(tab)
+  expect chart(tab) == mended and mended.count(mark => mark.1 is not none) == 3 * (2 + 16)
+}
+
+test "slips can be put right in a further round" {
+  set_time_limit(600s)
+  tab = open_page()
+  var player = Player(tab, sixty)
+  for button in [skip, offer] { tab.click(button) }
+  for sea in 0..3 {
+    tab.click("Take the watch")
+    _ = answer_watch(edit player, sea, :buttons, [4, 6])
+    wait(1s)
+  }
+
+  tab.click(skip)
+  expect reading(tab) == [ahead_by(62), "From 96 sparks", "Before this round: 56 ± 15 ms."]
+  expect tab.has_text(css(".report"), "give or take 9 ms") and logged(tab) == [(62, 9)]
+}
+
+test "a watch is one-sided by its answers as they were changed" {
+  set_time_limit(600s)
+  (changes, next_screen) = each((3, "Stiff breeze"), (2, dropped))
+  tab = open_page()
+  _ = Player(tab, sixty)
+  for button in [skip, offer, "Take the watch"] { tab.click(button) }
+  for answered in 0..16 {
+    await_question(tab)
+    tab.press("left")
+    if answered < changes {
+      wait(at_once)
+      tab.press("right")
+    }
+  }
+
+  expect tab.is_visible(next_screen)
+}
+
+test "the answer that ends a watch is final, even once the next watch has begun" {
+  set_time_limit(600s)
+  tab = open_page()
+  skip_to_watches(tab)
+  var player = Player { tab }
+  tab.click("Take the watch")
+  for sea in 0..3 {
+    key = other(answer_watch(edit player, sea, :keys, [])).name
+    wait(at_once)
+    tab.press(key)
+    if sea < 2 {
+      wait(at_once)
+      tab.click("Take the watch")
+      tab.press(key)
+      expect lit(tab).is_empty() and sparks_done(tab) == 0
+    }
+  }
+
+  check_first_reading(tab)
 }

@@ -98,6 +98,17 @@ button.primary:hover { background: #ffd697; }
   .story > p, .story li { font-size: 1rem; }
 }
 
+/* The swell's briefing is the longest, so on a short screen it closes up to keep its buttons in view. */
+
+@media (max-height: 34rem) {
+  .story:has(.slips) { gap: 0.5rem; padding-block: 0.75rem; }
+  .story:has(.slips) > p { margin: 0; line-height: 1.35; }
+}
+
+@media (max-height: 34rem) and (min-aspect-ratio: 1/1) {
+  .story:has(.slips) { width: min(37rem, max(52vw, 24rem)); padding-inline: 1.4rem 1rem; }
+}
+
 @keyframes appear { from { opacity: 0; } }
 
 /* The controls for a watch are dim, so that they don't draw the eye from the star. */

@@ -87,6 +87,9 @@ pub view Briefing(sea: Sea) {
   <Card kicker="{@round}Watch {Int(sea) + 1} of {Sea.all.size}" title={sea.title}>
     <p>{advice(sea)}</p>
     <p>"Many will be too close to call. That means it’s working, so give your best guess."</p>
+    if sea == :swell {
+      <p class="slips">"If you press the wrong side, press the other one straight away."</p>
+    }
     <footer>
       <Proceed>"Take the watch"</Proceed>
       <GoBack/>

@@ -30,11 +30,12 @@ experimental, and most say nothing about a call that panics.
   frame that it makes to the painter, and then has it judged.
 - Only tested: that a sweep in which the sea changes gets no spark.
 - Proved: an answer in a watch is kept once, with the side that was given and the sea, direction and
-  exact offset of the last spark. An early, repeated or practice answer changes no record, and
-  nothing else in a voyage does, short of dropping a further round. A spark that's missed, paused over or stuttered is let go for good.
+  exact offset of the last spark. An early, repeated or practice answer adds nothing to the record.
+  Nothing else in a voyage changes it, short of putting a slip right or dropping a further round. A
+  spark that's missed, paused over or stuttered is let go for good.
 - No answer counts for a spark that came before the tab was last hidden. It's proved that the voyage
-  lets the spark go once it's told. That the page tells it, however brief the hiding, is only tested,
-  and so is the 1.5 seconds that the player then has to find the star.
+  lets the spark go, and makes the last answer final, once it's told. That the page tells it, however
+  brief the hiding, is only tested, and so is the 1.5 seconds that the player then has to find the star.
 - Proved: a storm keeps each spark's own frame, unless it's paused over, hidden or stuttered. Those
   frames are in the gale, at the offset that the gale's watch found for their direction, or at no
   offset in a storm with no gaps.
@@ -43,6 +44,18 @@ experimental, and most say nothing about a call that panics.
 - Only tested: that the painter puts the lamp and the spark where the frame says, both live and
   frozen, that the frozen frames have the gaps that were painted live, and that each button and key
   gives its own answer.
+
+**A changed answer counts once, as the side that was pressed last.**
+- Proved: a change gives the latest answer its new side, keeps its offset, and touches no other answer
+  and no reading. However late it comes, the voyage then has the same watches as if that side had been
+  pressed first. The searches, the test for one-sided answers, the reading, the chart, the storm and
+  the log are all made from those watches.
+- Proved: an answer can be changed if its watch goes on, and not if it ended the watch or was practice.
+  No frame ends that chance unless it brings a question. A question or a pause ends it for good.
+- Proved: a change starts a rest of half a second, with no spark held. The side that stands changes
+  nothing.
+- Only tested: that the keys and buttons make the change, that a held key doesn't, which side is lit,
+  and that the swell's briefing fits windows as small as 320 by 460 and 568 by 320.
 
 **Leftward and rightward sweeps are equally frequent, so a side preference can't pass for lag.**
 - Proved: a watch gives a reading just when it has eight answers for each direction and round, and

@@ -70,7 +70,12 @@ pub fn Notes.answer(edit self, tab: BrowserTab, sea: Int, judge: fn(Heading, Int
 }
 
 // The same, but it's left to the caller to press the side.
-pub fn Notes.decide(edit self, tab: BrowserTab, sea: Int, judge: fn(Heading, Int, Int) -> Side) -> Side {
+pub fn Notes.decide(
+  edit self,
+  tab: BrowserTab,
+  sea: Int,
+  judge: fn(Heading, Int, Int) -> Side,
+) -> Side {
   await_question(tab)
   is_leftward = tab.name_of(css("#seascape")).ends_with("leftward")
   heading: Heading = if is_leftward { :leftward } else { :rightward }

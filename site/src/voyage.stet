@@ -253,6 +253,9 @@ pub fn Voyage.see(edit self, frame: Frame) {
     @storm_frames() == old @storm_frames()
   }
 
+  // Only a question makes an answer final, and a spark or a stall doesn't.
+  claim if old @changeable is not none and not @is_asking() { is_same_but_for_wait(self, old self) }
+
   if @is_paused or not @is_underway() { return }
   if @lookout.is_upset_by(frame) { @has_stuttered = true }
   @lookout = @lookout.after(frame, () => @aims())
@@ -379,6 +382,15 @@ pub fn Voyage.answer(edit self, said: Side) {
     has_same_reading(self, old self)
   }
 
+  // The answer can be changed just when its watch goes on.
+  claim if old @lookout is :asking(flash) {
+    if old @phase is :watch(stood) and stood.answered() < 15 {
+      @changeable == flash.heading()
+    } else {
+      @changeable is none
+    }
+  }
+
   :asking(flash) = @lookout else return
   @lookout = :resting(rest_ms)
   match @phase {
@@ -390,6 +402,7 @@ pub fn Voyage.answer(edit self, said: Side) {
 
 fn Voyage.count_answer(edit self, take stood: Watch, flash: Flash, said: Side) {
   proved require identical(@phase, :watch(stood)) and @lookout is :resting(_)
+  proved require not @is_paused and Cue { sea: stood.sea, aims: stood.aims() }.asks_for(flash)
 
   stood.record(flash, said)
   if stood.reading() is none {
@@ -422,6 +435,8 @@ fn is_too_one_sided(finished: [Watch]) -> Bool {
 }
 
 pub fn Voyage.can_change_to(self, said: Side) -> Bool {
+  claim result == (@changeable is some(heading) and @answers(@sea(), heading).last()?.said != said)
+
   (:watch(stood), some(heading)) = (@phase, @changeable) else return false
   stood.last_answer(heading)?.said != said
 }
@@ -429,12 +444,60 @@ pub fn Voyage.can_change_to(self, said: Side) -> Bool {
 // A spark that's awaited or has just flashed is let go, since it may have been placed from the
 // answer as it was.
 pub fn Voyage.change_answer(edit self, said: Side) {
+  claim if not old @can_change_to(said) { identical(self, old self) }
+
+  // The latest answer gets the side that's pressed, and keeps its offset. No other is touched.
+  claim if old @changeable is some(changed) {
+    every sea: Sea {
+      every heading: Heading {
+        before = old @answers(sea, heading)
+        if sea == old @sea() and heading == changed {
+          last = before.size - 1
+          @answers(sea, heading) == before[..last] + [Answer { offset: before[last].offset, said }]
+        } else {
+          @answers(sea, heading) == before
+        }
+      }
+    }
+  }
+
+  // The eye gets half a second to find the star, and the answer can be changed again.
+  claim if old @can_change_to(said) { @lookout is :resting(500) }
+  claim @changeable == old @changeable
+
   if not @can_change_to(said) { return }
   if edit @phase is :watch(stood) and @changeable is some(heading) {
     stood.change_last_answer(heading, said)
   }
 
   @lookout = :resting(rest_ms)
+}
+
+fn after_answer(take trip: Voyage, said: Side) -> Voyage {
+  trip.answer(said)
+  trip
+}
+
+fn after_change(take trip: Voyage, said: Side) -> Voyage {
+  trip.change_answer(said)
+  trip
+}
+
+// Whether two voyages differ at most in how far the wait for the next question has got.
+spec fn is_same_but_for_wait(one: Voyage, other: Voyage) -> Bool {
+  identical(one.phase, other.phase)
+    and has_same_reading(one, other)
+    and one.finished == other.finished
+    and identical(one.left_behind, other.left_behind)
+    and one.changeable == other.changeable
+}
+
+// However late a slip is put right, the voyage is what it would have been with that side pressed
+// first. So this holds again for each further change.
+pub proof fn change_is_as_if_first(asked: Voyage, slip: Side, later: Voyage, said: Side) {
+  require asked.phase is :watch(stood) and stood.answered() < 15 and asked.is_asking()
+  require is_same_but_for_wait(later, after_answer(asked, slip))
+  claim is_same_but_for_wait(after_change(later, said), after_answer(asked, said))
 }
 
 // Whether this screen offers a further round.
@@ -491,7 +554,7 @@ pub fn Voyage.go_back(edit self) {
 
 // For a spark that wasn't seen. It doesn't count, and another takes its place.
 pub fn Voyage.pass(edit self) {
-  claim if old @is_asking() { @lookout.flash() is none }
+  claim if old @is_asking() { @lookout.flash() is none } else { identical(self, old self) }
 
   if @is_asking() { @lookout = :resting(rest_ms) }
 }
@@ -499,7 +562,7 @@ pub fn Voyage.pass(edit self) {
 // Neither a question nor the chance to change an answer outlasts a pause, since the spark will have
 // been forgotten.
 pub fn Voyage.toggle_pause(edit self) {
-  claim @is_paused != old @is_paused and @lookout.flash() is none
+  claim @is_paused != old @is_paused and @lookout.flash() is none and @changeable is none
 
   @is_paused = not @is_paused
   @lookout = :resting(settle_ms)
@@ -509,7 +572,7 @@ pub fn Voyage.toggle_pause(edit self) {
 // Nor do they outlast a look at another tab. The first frame after that counts up to one step of
 // the time away, so the rest is longer by that much.
 pub fn Voyage.look_away(edit self) {
-  claim @lookout.flash() is none
+  claim @lookout.flash() is none and @changeable is none
   claim identical(@phase, old @phase) and @is_paused == old @is_paused
 
   @lookout = :resting(settle_ms + longest_step_ms)

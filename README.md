@@ -21,83 +21,93 @@ only been tried in Chromium, by simulated players. It's a demonstration and not 
 
 ## The rules that it keeps
 
-The proofs stop at the painter and the views. They also trust the page's runtime, whose model is
-experimental, and most say nothing about a call that panics.
+A voyage is one player's run, from the first screen to the last. A spark's offset is its gap from the
+mast, in milliseconds of the mast's travel. A level is the offset at which a spark looks to be right on
+the mast, and a liking is a preference for one side. A spark is stuttered if the picture stalls for
+over 80 ms just after it.
+
+These limits apply to every rule below.
+- The proofs stop short of the screen. What's painted and shown, and what each button and key does, is
+  only tested.
+- The proofs say which answers a figure is worked out from. The working itself is only tested: each
+  level, the margin, and the offset that's chosen for the next spark.
+- They trust the page's runtime, whose model is experimental, and most say nothing about a call that
+  panics.
 
 **The truth is where the mast was in the very frame that had the spark.**
-- Proved: a spark is placed at the offset that was asked for, from the masthead in its own frame,
-  and the mast has come from the frame before at that watch's full speed. The frame loop passes each
-  frame that it makes to the painter, and then has it judged.
-- Only tested: that a sweep in which the sea changes gets no spark.
-- Proved: an answer in a watch is kept once, with the side that was given and the sea, direction and
-  exact offset of the last spark. An early, repeated or practice answer adds nothing to the record.
-  Nothing else in a voyage changes it, short of putting a slip right or dropping a further round. A
-  spark that's missed, paused over or stuttered is let go for good.
-- No answer counts for a spark that came before the tab was last hidden. It's proved that the voyage
-  lets the spark go, and makes the last answer final, once it's told. That the page tells it, however
-  brief the hiding, is only tested, and so is the 1.5 seconds that the player then has to find the star.
+- Proved: a spark's offset is exact, and is measured from the masthead in its own frame. The mast comes
+  into that frame at the watch's full speed. Each frame is sent to be painted before it's judged.
+- Proved: an answer to a watch's question is kept once, with its side and with the sea, direction and
+  offset of the last spark. Only putting a slip right or dropping a further round alters it. Practice
+  adds no answer, and nor does a press with no question up, though that can change the latest answer.
+- Proved: a spark that's missed, paused over or stuttered never counts.
+- Once the tab has been hidden, no answer can be given or changed for an earlier spark. That's proved
+  from the moment when the hiding is noticed. That it's always noticed, however brief, is only tested,
+  and so is the 1.5 seconds that the player then has to find the star.
 - Proved: a storm keeps each spark's own frame, unless it's paused over, hidden or stuttered. Those
-  frames are in the gale, at the offset that the gale's watch found for their direction, or at no
-  offset in a storm with no gaps.
-- Checked on every frame, as the page runs: that a spark is one that the voyage had asked for. The
-  last two proofs rest on that, and the frame loop would stop if it failed.
-- Only tested: that the painter puts the lamp and the spark where the frame says, both live and
-  frozen, that the frozen frames have the gaps that were painted live, and that each button and key
-  gives its own answer.
+  frames are in the gale, at the gale's level for their direction, or at no offset in a storm with no
+  gaps.
+- Checked on every frame, as the page runs: that a spark has the sea and offset that the practice, watch
+  or storm wanted. The proofs about answers and storms rest on that, and the picture would stop if it
+  failed.
+- Only tested: that a sweep in which the sea changes gets no spark, that the lamp and the spark are
+  painted where the frame says, and that the frozen frames have the gaps that were painted live.
 
 **A changed answer counts once, as the side that was pressed last.**
 - Proved: a change gives the latest answer its new side, keeps its offset, and touches no other answer
-  and no reading. However late it comes, the voyage then has the same watches as if that side had been
-  pressed first. The searches, the test for one-sided answers, the reading, the chart, the storm and
-  the log are all made from those watches.
-- Proved: an answer can be changed if its watch goes on, and not if it ended the watch or was practice.
-  No frame ends that chance unless it brings a question. A question or a pause ends it for good.
-- Proved: a change starts a rest of half a second, with no spark held. The side that stands changes
-  nothing.
-- Only tested: that the keys and buttons make the change, that a held key doesn't, which side is lit,
-  and that the swell's briefing fits windows as small as 320 by 460 and 568 by 320.
+  and no reading. The answers and the search are then just as if that side had been pressed first.
+  Pressing the side that already stands changes nothing.
+- Proved: an answer can be changed until the next question, a pause or a hidden tab, and never after.
+  A practice answer can't be changed, and nor can the answer that ends a watch.
+- The page can't tell which spark a press was meant for. If the next spark was stuttered, or its question
+  isn't up yet, a press that's meant for it is taken as a change to the answer before.
+- Proved: a change lets go of any spark that has just flashed, and starts a rest. That the rest lasts
+  for half a second is only tested.
+- Only tested: that the reading, the chart and the log then come out as for a player who never slipped,
+  that a held key changes nothing, which side is lit, and that the swell's briefing fits windows as
+  small as 320 by 460 and 568 by 320.
 
 **Leftward and rightward sweeps are equally frequent, so a side preference can't pass for lag.**
-- Proved: a watch gives a reading just when it has eight answers for each direction and round, and
-  neither direction is ever more than two ahead. A storm is over just when it has kept three sparks
-  each way.
-- Proved: the three watches are stood once each in a round. A sea's figure for each direction is the
-  estimate from its own answers for that direction. Its lead is half their difference, and the voyage's
-  is the mean of the three, each to within a millisecond. The estimate itself is only tested.
-- Proved: if in each watch of each round sparks at the same offset always get the same answer,
-  whichever way the mast is going, every lead is exactly zero. The headline then gives no figure, and
-  any entry in the log has a lead of zero. That covers someone who only ever presses one button.
-- Proved: if a watch of the first round only got one answer, the voyage goes unread as too one-sided.
-  That a watch isn't called one-sided with fewer than 14 answers alike is only tested.
+- Proved: a round has each of the three watches once. A watch ends with eight answers for each direction,
+  and neither direction is ever more than two ahead. A storm ends with three sparks each way.
+- Proved: each sea has a level for each direction, from that direction's own answers. The sea's lead is
+  half the difference of the two, and the voyage's is the mean of the three seas', each to within a
+  millisecond.
+- Proved: a player who takes no notice of the direction has a lead of exactly zero, in the log too, and
+  the headline gives no figure. That means one whose sparks at the same offset always get the same
+  answer within a watch, such as someone who only ever presses one button.
+- A first round goes unread, as too one-sided, if 14 of a watch's 16 answers are the same side. That's
+  proved when all 16 are. That the line falls at 14 is only tested.
 - Proved: the headline only says ahead or behind if the lead is beyond its margin, and then it gives
   that lead. The log gets the same lead and margin, unless the answers went unread.
-- Only tested: that a blurred eye with a liking for one side, whose answers vary, is told of a lead
-  in at most one voyage in twenty, and a guesser in at most one first round in ten.
-- Only tested: that a real lead is found, which for a sharp eye is to within 16 ms in each watch, and
-  that the page shows and logs the findings of the voyage that was just sailed.
+- Only tested: that an eye with no lead, whose answers vary and favor one side, is told of a lead in at
+  most one voyage in twenty, and a guesser in at most one first round in ten.
+- Only tested: that a real lead is found, and that the page shows and logs the findings of the voyage
+  that was just sailed. For a sharp eye with a lead from -40 to 90 ms and a liking of up to 30, each
+  watch is within 16 ms.
 
 **A storm claims no fit that it hasn't got.**
-- Proved: the storm that follows the watches is a fitted one just when the answers were read. After
-  answers that are too mixed it has the same offsets, as a rough guess. After answers that are too
-  one-sided, no storm has gaps.
+- Proved: the storm that follows the watches counts as fitted just when the answers were read. After
+  answers that are too mixed it still uses the gale's levels, but counts as a rough guess. After answers
+  that are too one-sided, no storm has gaps.
 - Only tested: the words that say so, on its warning and over its frozen frames, and which storms
   the last screen offers.
 
 **The reading comes from every answer in the rounds that counted, and from no other.**
 - Proved: it has eight answers for each sea, direction and counted round, and there are at most three
-  rounds. A further round keeps the earlier answers, and places each spark from all those before it in
-  that sea and direction. Only the answer that finishes a round changes the reading's watches, and
-  the ones that they replace are kept, for "Before this round".
-- Proved: the voyage takes a further round just when fewer than three have counted, and it's on the
-  last screen with answers that aren't too one-sided, or on the warning with answers that are too
-  mixed. Staying out never leaves a reading that's too one-sided.
+  rounds. A further round keeps the earlier answers, and each search goes on from them.
+- Proved: the reading only changes when a round is finished. The one that it replaces is kept, for
+  "Before this round".
+- Proved: a player can stay out just when fewer than three rounds have counted, and they're either on
+  the last screen with answers that aren't too one-sided, or on the storm's warning with answers that
+  are too mixed. Staying out never leaves a reading that's too one-sided.
 - Only tested: that a further round is dropped just when it's too one-sided, that the margin uses
   every round, and the offer, the count and "Before this round" as the page shows them.
 
 **Once a round has counted, the reading can always be reached, and no storm or dropped round changes
-it.**
-- Proved: from then on, the last screen is one step away, paused or not. That's skipping the storm, or
-  going back from a further round.
+it.** That lasts until a reload, "Start over" or "Sail again", which leave only its entry in the log.
+- Proved: skipping the storm, or going back from a further round, always leads straight to the last
+  screen, paused or not.
 - Proved: the last screen holds the frames of one finished storm, three each way, from the present
   reading, or after a skip none at all. A dropped round brings back the ones that were left.
 - Only tested: that "Skip to your reading" is on the warning and in every storm, however slow the
@@ -111,10 +121,9 @@ it.**
   just when a round counts.
 
 **Sparks stay small and well separated in time.**
-- Proved: any two sparks that a stage makes are at least 1.5 seconds apart, so none lasts for two
-  frames. The page makes just one stage, and gives it the browser's frame times, to the millisecond.
-  So a pause, a start over or a replayed storm doesn't reset that. Frozen frames are still pictures,
-  and don't count.
+- Proved: any two sparks are at least 1.5 seconds apart, by the browser's frame times, so none lasts for
+  two frames. That holds across a pause, a start over and a replayed storm. Frozen frames are still
+  pictures, and don't count.
 - Only tested: that the painted sparks are as far apart, across each of those three, that a live
   spark's halo is at most a twentieth of the window's shorter side, that it lights nothing else, and
   that sparks do keep coming.
@@ -128,10 +137,11 @@ about three times in four. The test has leads of up to 130 ms with blurs from 8 
 It doesn't hold beyond that range. A large or blurred lead reads low, as 130 ms with a blur of 50
 reads about 100 after one round, and the margin that's shown to that eye then holds about three times
 in four. It also falls short as a level nears the widest offset, and for a lead beyond that offset,
-staying out narrows the margin around a figure that's too low. Once a level reads 145 ms, a headline's
-figure comes with a warning that it may be more. The first screen, the list of voyages and "Before this
-round" then say "or more", or "or further behind" of a negative lead, which is only tested. An entry
-that was saved without that mark gets no such words.
+staying out narrows the margin around a figure that's too low. A liking pushes one level further out,
+so a sharp eye with a lead of 115 ms and a liking of 70 ends at 102 ± 5. Once a level reads 145 ms, a
+headline's figure comes with a warning that it may be more. The first screen, the list of voyages and
+"Before this round" then say "or more", or "or further behind" of a negative lead, which is only
+tested. An entry that was saved without that mark gets no such words.
 
 **Staying out is worth the time, and can't manufacture a lead.** An eye with a lead of 40 ms and a blur
 of 35 gets a figure after two rounds in at least three voyages out of four. An eye with none, and a

@@ -59,6 +59,14 @@ pub fn Film.roll_for(edit self, ms: Int) {
   for _ in 0..ms / frame_ms { @take_frame() }
 }
 
+// The next frame takes 100 ms.
+pub fn Film.stall(edit self) {
+  @tab.set_frame_rate(10)
+  wait(100ms)
+  @now += 100
+  @tab.set_frame_rate(1000 / frame_ms)
+}
+
 // A spark that lasted for two frames would fail this too.
 fn Film.check_spacing(self) {
   for i in 1..@sightings.size { expect @sightings[i].at - @sightings[i - 1].at >= 1500 }
@@ -97,9 +105,7 @@ test "a painted spark that's followed by a stall can't be answered, and the next
   var film = Film(tab, Clock.now())
   begin_first_watch(tab)
   film.roll_to_spark()
-  tab.set_frame_rate(10)
-  wait(100ms)
-  tab.set_frame_rate(1000 / frame_ms)
+  film.stall()
   film.roll_for(400)
   tab.press("left")
   expect tab.is_visible("The picture stuttered. Waiting for a smooth pass.")

@@ -76,6 +76,50 @@ test "a change is lit for as long as an answer, and the side that stands isn't l
   expect lit(tab).is_empty()
 }
 
+test "an answer can be changed 400 ms after it was given" {
+  set_time_limit(300s)
+  tab = open_page()
+  var scene = Scene(tab)
+  tab.press("left")
+  scene.film.roll_for(400)
+  tab.press("right")
+  expect lit(tab) == ["Right"]
+  scene.check_next_spark(-58.0)
+}
+
+// A screen reader is told that a button is dim by this attribute.
+fn are_sides_dim(tab: BrowserTab) -> Bool { tab.count(css(".side[aria-disabled='true']")) == 2 }
+
+test "a press between the next spark and its question does nothing" {
+  set_time_limit(300s)
+  tab = open_page()
+  var scene = Scene(tab)
+  tab.press("left")
+  expect are_sides_dim(tab)
+  scene.film.roll_to_spark()
+  scene.film.roll_for(150)
+  each(Input.keys, Input.buttons).press(tab, :right)
+  expect lit(tab).is_empty() and are_sides_dim(tab)
+  scene.film.roll_for(50)
+  expect tab.is_visible(question) and not are_sides_dim(tab) and sparks_done(tab) == 1
+  tab.click("Missed it")
+  scene.check_next_spark(58.0)
+}
+
+test "a press for a spark that was stuttered does nothing" {
+  set_time_limit(300s)
+  tab = open_page()
+  var scene = Scene(tab)
+  tab.press("left")
+  scene.film.roll_to_spark()
+  scene.film.stall()
+  scene.film.roll_for(400)
+  expect tab.texts(role(:status)) == ["The picture stuttered. Waiting for a smooth pass."]
+  each(Input.keys, Input.buttons).press(tab, :right)
+  expect lit(tab).is_empty() and are_sides_dim(tab)
+  scene.check_next_spark(58.0)
+}
+
 test "a pause makes an answer final" {
   set_time_limit(300s)
   tab = open_page()

@@ -71,11 +71,11 @@ pub type Voyage {
   // A spark that's awaited or held is one that this phase wants, so its answer won't be refused.
   claim if @lookout is :watching(aims) { aims == @aims() }
   claim if @lookout.flash() is some(flash) { Cue { sea: @sea(), aims: @aims() }.asks_for(flash) }
-  // An answer can only be changed in its own watch, before any pause or further question.
+  // An answer can only be changed in its own watch, before any pause or further spark.
   claim if @changeable is some(heading) {
     @phase is :watch(stood) and stood.last_answer(heading) is not none
   }
-  claim if @is_paused or @is_asking() { @changeable is none }
+  claim if @is_paused or @lookout.flash() is not none { @changeable is none }
   // An answer that's final stays so.
   claim every method except [answer, count_answer] {
     @changeable is none or @changeable == old @changeable
@@ -253,8 +253,11 @@ pub fn Voyage.see(edit self, frame: Frame) {
     @storm_frames() == old @storm_frames()
   }
 
-  // Only a question makes an answer final, and a spark or a stall doesn't.
-  claim if old @changeable is not none and not @is_asking() { is_same_but_for_wait(self, old self) }
+  // A spark makes an answer final, whatever becomes of that spark. No other frame does.
+  claim if frame.spark is not none { @changeable is none }
+  claim if frame.spark is none and old @changeable is not none {
+    is_same_but_for_wait(self, old self)
+  }
 
   if @is_paused or not @is_underway() { return }
   if @lookout.is_upset_by(frame) { @has_stuttered = true }

@@ -298,8 +298,17 @@ test "an answer can still be changed after a stall, which brings no question" {
   expect ship.voyage.has_stuttered and ship.sides() == [:right]
 }
 
+// None comes during a pause or a question.
+fn Ship.wait_for_spark(edit self) {
+  count = @drawn.size
+  for _ in 0..300 {
+    if @drawn.size == count { @tick() }
+  }
+}
+
 type Mishap =
   | wait(u8)
+  | spark
   | question(Side)
   | press(Side)
   | change(Side)
@@ -313,6 +322,7 @@ test "whatever happens on the way, the voyage can be finished" (mishaps: List<Mi
   for mishap in mishaps {
     match mishap {
       :wait(ms) => for _ in 0..20 { ship.tick(ms) }
+      :spark => ship.wait_for_spark()
       :question(said) => {
         for _ in 0..300 { ship.tick() }
         ship.voyage.answer(said)
@@ -337,8 +347,10 @@ test "a watch has the side that was last pressed in time for each spark" (mishap
   var ship = on_first_watch(), model = List<(Flash, Side)>(), is_open = false
   for mishap in mishaps {
     if model.size == 15 { break }
+    sparks = ship.drawn.size
     match mishap {
       :wait(ms) => for _ in 0..20 { ship.tick(ms) }
+      :spark => ship.wait_for_spark()
       :question(_) => for _ in 0..300 { ship.tick() }
       :press(_) | :change(_) => {}
       :pass => ship.voyage.pass()
@@ -347,7 +359,7 @@ test "a watch has the side that was last pressed in time for each spark" (mishap
       :proceed => ship.voyage.proceed()
     }
 
-    if ship.voyage.is_asking() or mishap is :pause | :look_away { is_open = false }
+    if ship.drawn.size > sparks or mishap is :pause | :look_away { is_open = false }
     if mishap is :question(said) | :press(said) and ship.voyage.is_asking() {
       ship.voyage.answer(said)
       model.push((ship.drawn[ship.drawn.size - 1], said))

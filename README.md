@@ -5,7 +5,7 @@ measures that in your own eyes, on a rolling ship at night, in about four minute
 
 Hold your eyes on the bright star. When a blue spark flashes, say whether it was left or right of the
 masthead lamp, with the buttons or the ← and → keys. ↓ says that you missed it, and Escape pauses.
-If you press the wrong side in a watch, press the other one before the next question comes up.
+If you press the wrong side in a watch, press the other one before the next spark flashes.
 After some practice there are three watches of 16 sparks, at 3, 5 and 7 m/s. Then comes a storm whose
 sparks are placed to look attached to the mast, its frames frozen to show the gaps, and your reading.
 You can skip the storm at any point. Those three watches are a round, and you can stay out for two more
@@ -57,15 +57,13 @@ These limits apply to every rule below.
 - Proved: a change gives the latest answer its new side, keeps its offset, and touches no other answer
   and no reading. The answers and the search are then just as if that side had been pressed first.
   Pressing the side that already stands changes nothing.
-- Proved: an answer can be changed until the next question, a pause or a hidden tab, and never after.
+- Proved: an answer can be changed until the next spark is drawn, a pause or a hidden tab, and never
+  after, whatever becomes of that spark. From then until a question is up, a press changes nothing.
   A practice answer can't be changed, and nor can the answer that ends a watch.
-- The page can't tell which spark a press was meant for. If the next spark was stuttered, or its question
-  isn't up yet, a press that's meant for it is taken as a change to the answer before.
-- Proved: a change lets go of any spark that has just flashed, and starts a rest. That the rest lasts
-  for half a second is only tested.
+- Proved: a change starts a rest. That the rest lasts for half a second is only tested.
 - Only tested: that the reading, the chart and the log then come out as for a player who never slipped,
-  that a held key changes nothing, which side is lit, and that the swell's briefing fits windows as
-  small as 320 by 460 and 568 by 320.
+  that a held key changes nothing, which side is lit, that the buttons are dim between questions, and
+  that the swell's briefing fits windows as small as 320 by 460 and 568 by 320.
 
 **Leftward and rightward sweeps are equally frequent, so a side preference can't pass for lag.**
 - Proved: a round has each of the three watches once. A watch ends with eight answers for each direction,
@@ -169,16 +167,17 @@ rest of it, the captions and the table are only tested.
 
 ## Putting a slip right
 
-- In a watch of any round, from an answer until the next question comes up, pressing the other side
+- In a watch of any round, from an answer until the next spark is drawn, pressing the other side
   changes that answer, by key or by button, as often as the player likes. It counts once, as the side
   that was pressed last.
 - The new side lights up in place of the first. The pips and the prompt stay as they are, and the
-  buttons are dim between questions as ever.
+  buttons are dim between questions, for screen readers too.
 - Pressing the side that stands does nothing, and nor does a key that's held down.
-- After a change the player has half a second to find the star. A spark that has flashed but hasn't
-  been asked about is let go, since it may have been placed from the old answer.
+- After a change the player has half a second to find the star.
+- The next spark makes an answer final, even if that spark is stuttered. A press after that, with no
+  question up, does nothing: no side lights up, and the spark gets its question unless it was stuttered.
 - A pause makes an answer final. So does hiding the tab, since no answer counts for a spark from before
-  that. A stutter doesn't, as it brings no question.
+  that. A stall before the next spark doesn't.
 - The answer that ends a watch is final, and so is a practice answer.
 
 ## Staying out

@@ -146,7 +146,7 @@ test "hiding the tab makes an answer final" {
   scene.check_next_spark(58.0)
 }
 
-test "the next question makes an answer final, even if its spark was missed" {
+test "an answer stays final if the next spark is missed" {
   set_time_limit(300s)
   tab = open_page()
   var scene = Scene(tab)

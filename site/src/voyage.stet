@@ -262,10 +262,8 @@ pub fn Voyage.see(edit self, frame: Frame) {
   if @is_paused or not @is_underway() { return }
   if @lookout.is_upset_by(frame) { @has_stuttered = true }
   @lookout = @lookout.after(frame, () => @aims())
-  if @lookout is :asking(_) {
-    @has_stuttered = false
-    @changeable = none
-  }
+  if @lookout is :asking(_) { @has_stuttered = false }
+  if frame.spark is not none { @changeable = none }
 
   // A storm keeps each spark in place of asking about it, and ends a moment after the last one.
   if edit @phase is :storm(raging) and @lookout is :asking(flash) {
@@ -444,8 +442,7 @@ pub fn Voyage.can_change_to(self, said: Side) -> Bool {
   stood.last_answer(heading)?.said != said
 }
 
-// A spark that's awaited or has just flashed is let go, since it may have been placed from the
-// answer as it was.
+// A spark that's awaited is let go, since it may have been aimed from the answer as it was.
 pub fn Voyage.change_answer(edit self, said: Side) {
   claim if not old @can_change_to(said) { identical(self, old self) }
 

@@ -255,14 +255,15 @@ fn Ship.sides(self) -> List<Side> {
   (stood.leftward + stood.rightward).map(answer => answer.said)
 }
 
-test "a change at any time before the next question is as if that side had just been pressed" {
+test "a change at any time before the next spark is as if that side had just been pressed" {
   var ship = on_first_watch()
   for _ in 0..each(0, 1, 2, 14) { ship.answer_next(Eye { lead: 60 }) }
   _ = ship.next_question()
   var sure = copy ship.voyage
   sure.answer(:right)
   ship.voyage.answer(:left)
-  while not ship.voyage.is_asking() {
+  sparks = ship.drawn.size
+  while ship.drawn.size == sparks {
     var changed = copy ship.voyage
     changed.change_answer(:left)
     expect changed == ship.voyage
@@ -274,11 +275,11 @@ test "a change at any time before the next question is as if that side had just 
   expect not ship.voyage.can_change_to(:right)
 }
 
-test "a change lets go of a spark that has just flashed, and gives half a second's rest" {
+test "a change lets go of a spark that's awaited, and gives half a second's rest" {
   var ship = on_first_watch()
   _ = ship.next_question()
   ship.voyage.answer(:left)
-  _ = ship.next_flash()
+  while ship.voyage.cue().aims == Aims {} { ship.tick() }
   ship.voyage.change_answer(:right)
   for _ in 0..25 {
     expect ship.voyage.cue().aims == Aims {} and not ship.voyage.is_asking()
@@ -288,11 +289,11 @@ test "a change lets go of a spark that has just flashed, and gives half a second
   expect ship.voyage.cue().aims == ship.stood().aims() and ship.sides() == [:right]
 }
 
-test "an answer can still be changed after a stall, which brings no question" {
+test "an answer can still be changed after a stall that comes before the next spark" {
   var ship = on_first_watch()
   _ = ship.next_question()
   ship.voyage.answer(:left)
-  _ = ship.next_flash()
+  while ship.voyage.cue().aims == Aims {} { ship.tick() }
   ship.tick(300)
   ship.voyage.change_answer(:right)
   expect ship.voyage.has_stuttered and ship.sides() == [:right]

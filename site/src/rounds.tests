@@ -30,7 +30,7 @@ pub fn Player.new(tab: BrowserTab, eye: Eye, slips: [Int] = []) -> Player {
 }
 
 // `slips` are the sparks each way, counting from 1, that get the wrong button.
-fn Player.answer(edit self, sea: Int, count: Int, eye: Eye, slips: [Int] = []) {
+pub fn Player.answer(edit self, sea: Int, count: Int, eye: Eye, slips: [Int] = []) {
   for _ in 0..count {
     @notes.answer(@tab, sea, (heading, offset, done) => {
       if (eye.judge(heading, offset) == :right) != slips.has(done + 1) { :right } else { :left }
@@ -38,7 +38,7 @@ fn Player.answer(edit self, sea: Int, count: Int, eye: Eye, slips: [Int] = []) {
   }
 }
 
-fn Player.stay_out(edit self, round: Int, eye: Eye, slips: [Int] = []) {
+pub fn Player.stay_out(edit self, round: Int, eye: Eye, slips: [Int] = []) {
   @tab.click(offer)
   for sea, title in ["Long swell", "Stiff breeze", "Full gale"] {
     expect @tab.texts(css("hgroup > *")) == ["Round {round} · Watch {sea + 1} of 3", title]

@@ -1,0 +1,90 @@
+// A gale that disagrees with the other watches, as a player sees it.
+import test_tabs { BrowserTab, css }
+import ./players { await_landfall, logged, open_page, skip, skip_to_watches, stand_watches }
+import ./rounds { Player, ahead_by, offer, reading, sixty }
+import ./sailors { Eye }
+
+with test_tabs
+
+const disagreed = "The gale disagreed with your other watches, so"
+
+// The player judges the slower seas well, and in the gale takes each side by turns.
+fn guess_in_gale(tab: BrowserTab) -> Player {
+  skip_to_watches(tab)
+  var player = Player { tab }
+  for sea in 0..2 {
+    tab.click("Take the watch")
+    player.answer(sea, 16, sixty)
+  }
+
+  tab.click("Take the watch")
+  for _ in 0..16 {
+    player.notes.answer(tab, 2, (heading, _, done) => {
+      if (heading == :leftward) == (done % 2 == 0) { :left } else { :right }
+    })
+  }
+
+  player
+}
+
+fn mean_leads(tab: BrowserTab) -> List<Text> { tab.texts(css(".report td:nth-child(5)")) }
+
+fn check_storm_is_rough(tab: BrowserTab) {
+  await_landfall(tab)
+  expect tab.screen().contains("{disagreed} each spark’s place was a rough guess.")
+  expect not tab.screen().contains("would look attached")
+  expect tab.texts(css(".frozen strong")).sorted()
+    == List<Text>.filled(3, "22 cm behind") + List<Text>.filled(3, "27 cm behind")
+}
+
+test "a gale of guesses gets a storm and a reading that are called rough" {
+  set_time_limit(600s)
+  tab = open_page()
+  _ = guess_in_gale(tab)
+  expect tab.has_text(css(".story"), "{disagreed} where these sparks go is a rough guess.")
+  expect not tab.screen().contains("fitted to your eye")
+  expect tab.texts(css("button")) == ["Ride it out", skip]
+  tab.click("Ride it out")
+  check_storm_is_rough(tab)
+  expect reading(tab) == [ahead_by(25), "From 48 sparks"] and logged(tab) == [(25, 23)]
+  expect tab.has_text(css(".report > p"), "give or take 23 ms")
+  expect tab.has_text(css(".report > p"), "beside it. {disagreed} this reading is rough.")
+  expect mean_leads(tab) == ["56 ms", "56 ms", "-35 ms"]
+  expect tab.texts(css("footer button")) == [
+    "See your reading",
+    "Watch your storm again",
+    "Watch a storm with no gaps",
+    offer,
+    "Sail again",
+  ]
+
+  tab.click("Watch your storm again")
+  check_storm_is_rough(tab)
+}
+
+test "the gale is judged afresh after a further round" {
+  set_time_limit(600s)
+  tab = open_page()
+  var player = guess_in_gale(tab)
+  tab.click(skip)
+  expect tab.screen().contains(disagreed)
+  player.stay_out(2, sixty)
+  expect tab.screen().contains("fitted to your eye") and not tab.screen().contains(disagreed)
+  tab.click("Ride it out")
+  await_landfall(tab)
+  expect tab.screen().contains("would look attached") and not tab.screen().contains(disagreed)
+  expect logged(tab) == [(48, 24)] and mean_leads(tab)[2] == "21 ms"
+}
+
+test "a gale that's just 30 ms from the voyage's lead agrees, and one that's 34 from it doesn't" {
+  set_time_limit(600s)
+  (lead, figure, gale_lead, agrees) =
+    each((100, (71, 17), "101 ms", true), (5, (38, 14), "4 ms", false))
+  tab = open_page()
+  stand_watches(tab, [sixty, sixty, Eye { lead }])
+  expect tab.screen().contains("fitted to your eye") == agrees
+  expect tab.screen().contains(disagreed) != agrees
+  tab.click(skip)
+  expect logged(tab) == [figure] and mean_leads(tab)[2] == gale_lead
+  expect tab.screen().contains(disagreed) != agrees
+}

@@ -134,13 +134,20 @@ spec fn is_from_gale(raging: Storm, counted: [Watch]) -> Bool {
   counted.size == 3 and raging.reading.sea == :gale and counted[2].reading() == some(raging.reading)
 }
 
-// A storm only passes for fitted if the answers were read, and one-sided answers give it no gaps.
+// A storm only passes for fitted if the answers were read and the gale agrees with their lead.
+// One-sided answers give it no gaps.
 spec fn is_earned(kind: Kind, counted: [Watch]) -> Bool {
   findings.of(counted) is some(found) and match found.verdict() {
     :one_sided => kind == :level
     :mixed => kind != :fitted
-    :ahead | :behind | :level => true
+    :ahead | :behind | :level => kind != :fitted or gale_agrees(counted, found.lead_ms)
   }
+}
+
+spec fn gale_agrees(counted: [Watch], lead_ms: Int) -> Bool {
+  counted.size == 3
+    and counted[2].reading() is some(gale)
+    and (gale.lead_ms() - lead_ms).abs() <= 30
 }
 
 // The record: the answers so far for one sea and direction, with those of an unfinished round.
@@ -320,6 +327,18 @@ pub fn Voyage.own_storm(self) -> Kind {
     :mixed => :rough
     :one_sided => :level
   }
+}
+
+// Frozen frames that are called fitted bear out the reading below them. Half the difference of a
+// rightward and a leftward spark's offsets is how far ahead they were on average.
+pub proof fn fitted_frames_bear_out_reading(trip: Voyage, leftward: Flash, rightward: Flash) {
+  require trip.phase is :landfall(some(past))
+    and past.kind == :fitted
+    and past.flashes.has(leftward)
+    and past.flashes.has(rightward)
+  require leftward.heading() == :leftward and rightward.heading() == :rightward
+  claim findings.of(trip.counted) is some(found)
+    and (rightward.offset() - leftward.offset() - 2 * found.lead_ms).abs() <= 61
 }
 
 // The storm has the last watch's sea, since that's the speed at which its offsets were found.

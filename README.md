@@ -85,11 +85,19 @@ These limits apply to every rule below.
   watch is within 16 ms.
 
 **A storm claims no fit that it hasn't got.**
-- Proved: the storm that follows the watches counts as fitted just when the answers were read. After
-  answers that are too mixed it still uses the gale's levels, but counts as a rough guess. After answers
-  that are too one-sided, no storm has gaps.
-- Only tested: the words that say so, on its warning and over its frozen frames, and which storms
-  the last screen offers.
+- Proved: the storm that follows the watches counts as fitted just when the answers were read and the
+  gale's mean lead is within 30 ms of the voyage's, either way. That's judged afresh after each counted
+  round. The gaps in a fitted storm's frozen frames then average out as near to the reading, to within
+  a millisecond.
+- Proved: if the answers were read and the gale is further out, the storm and the reading both count as
+  rough, because the gale disagreed. After answers that are too mixed, the storm counts as a rough guess
+  for that reason. Both of those storms still use the gale's levels. After answers that are too
+  one-sided, no storm has gaps.
+- Only tested: the words that say so, on its warning, over its frozen frames and in the reading, and
+  which storms the last screen offers. A gale that disagreed changes no headline, figure, log or offer.
+- Sixteen answers can't always show a guess, so some guessed gales pass this rule, and some honest ones
+  fail it. After two sharp watches with a lead of 60, about three gales of coin tosses in ten pass. An
+  honest gale can fail by luck, or because the eye's lead really does change with the speed.
 
 **The reading comes from every answer in the rounds that counted, and from no other.**
 - Proved: it has eight answers for each sea, direction and counted round, and there are at most three

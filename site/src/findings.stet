@@ -9,6 +9,7 @@ pub data Findings {
   sparks: Int = sparks_in_round,
   is_at_limit: Bool = false,
   has_one_sided_watch: Bool = false,
+  has_stray_gale: Bool = false,
 }
 
 pub type Verdict = ahead | behind | level | one_sided | mixed
@@ -18,6 +19,9 @@ const near_limit = 145
 
 // A voyage with a wider margin than this goes unread.
 const widest_margin = 40
+
+// A gale whose lead is further than this from the voyage's may have been guesswork.
+const widest_disagreement = 30
 
 // A margin that only just gets under the limit is often a blurred eye's lucky voyage, and too
 // narrow for it. So it's given as the limit.
@@ -70,13 +74,17 @@ pub fn of(watches: [Watch]) -> Findings? {
   found = readings(watches)
   if found.is_empty() { return none }
   series = watches.flat_map(stood => [stood.leftward, stood.rightward])
+  lead_ms = found.sum(reading => reading.lead_ms()) / found.size
   Findings {
-    lead_ms: found.sum(reading => reading.lead_ms()) / found.size,
+    lead_ms,
     margin_ms: cautious(estimate.margin(series, errors: standard_errors(watches[0].round))),
     bias_ms: found.sum(reading => reading.bias_ms()) / found.size,
     sparks: watches.sum(stood => stood.leftward.size + stood.rightward.size),
     is_at_limit: found.any(it => max(it.leftward.abs(), it.rightward.abs()) >= near_limit),
     has_one_sided_watch: watches.any(stood => stood.is_one_sided()),
+    has_stray_gale: found.any(
+      it => it.sea == :gale and (it.lead_ms() - lead_ms).abs() > widest_disagreement
+    ),
   }
 }
 
@@ -97,3 +105,8 @@ pub fn Findings.verdict(self) -> Verdict {
 
 // The warning that a lead may be more only comes with a headline that has a figure.
 pub fn Findings.may_be_more(self) -> Bool { @is_at_limit and @verdict() is :ahead | :behind }
+
+// Answers that went unread have no lead for the gale to disagree with.
+pub fn Findings.gale_disagreed(self) -> Bool {
+  @has_stray_gale and @verdict() is :ahead | :behind | :level
+}

@@ -70,6 +70,19 @@ test "at most one guesser in ten is told that they have a lead" {
   expect misled <= 10
 }
 
+test "of the voyages that are read after a guessed gale, most but not all say that it disagreed" {
+  var rng = random.new(7)
+  slower = [stand_watch(:swell, Eye { lead: 60 }), stand_watch(:breeze, Eye { lead: 60 })]
+  var were_read = List<Findings>()
+  for _ in 0..200 {
+    found = of([slower[0], slower[1], guess_through(:gale, edit rng)]) else panic("it's over")
+    if is_told(found) { were_read.push(found) }
+  }
+
+  disagreed = were_read.count(found => found.gale_disagreed())
+  expect were_read.size < 2 * disagreed < 2 * were_read.size
+}
+
 // An eye's lead in each of the three seas, and what stays the same from one to the next.
 data Sailor { leads: [Int; 3], blur: F64, bias: Int = 0 }
 

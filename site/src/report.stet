@@ -16,7 +16,9 @@ pub view Report(watches: List<Watch>, found: Findings, before: Findings?, can_st
       if before is some(earlier) { <p class="basis">{wording.before_this_round(earlier)}</p> }
     </hgroup>
     <p>
-      {wording.verdict_detail(found)} if can_stay_out { {wording.suggestion(found)} }
+      {wording.verdict_detail(found)}
+      {wording.gale_note(found)}
+      if can_stay_out { {wording.suggestion(found)} }
     </p>
     if can_stay_out { <footer><StayOut/></footer> }
     <Chart watches={watches}/>

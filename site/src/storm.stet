@@ -5,9 +5,10 @@ import ./watch { Reading, is_due }
 
 pub const storm_sparks_each_way = 3
 
-// A fitted storm uses the offsets that looked level. So does a rough one, but those came from
-// answers that were too mixed to trust. A level one has none.
-pub type Kind = fitted | rough | level
+// A fitted storm uses the offsets that looked level. So does a disputed one, whose gale disagreed
+// with the other watches, and a rough one, whose answers were too mixed to trust. A level one has
+// none.
+pub type Kind = fitted | disputed | rough | level
 
 pub type Storm {
   pub readonly kind: Kind,

@@ -134,13 +134,15 @@ spec fn is_from_gale(raging: Storm, counted: [Watch]) -> Bool {
   counted.size == 3 and raging.reading.sea == :gale and counted[2].reading() == some(raging.reading)
 }
 
-// A storm only passes for fitted if the answers were read and the gale agrees with their lead.
-// One-sided answers give it no gaps.
+// A storm only passes for fitted if the answers were read and the gale agrees with their lead, and
+// any other that has gaps gives the true reason why not. One-sided answers give it no gaps.
 spec fn is_earned(kind: Kind, counted: [Watch]) -> Bool {
-  findings.of(counted) is some(found) and match found.verdict() {
-    :one_sided => kind == :level
-    :mixed => kind != :fitted
-    :ahead | :behind | :level => kind != :fitted or gale_agrees(counted, found.lead_ms)
+  findings.of(counted) is some(found) and match kind {
+    :fitted => found.verdict() is :ahead | :behind | :level and gale_agrees(counted, found.lead_ms)
+    :disputed =>
+      found.verdict() is :ahead | :behind | :level and not gale_agrees(counted, found.lead_ms)
+    :rough => found.verdict() == :mixed
+    :level => true
   }
 }
 
@@ -319,11 +321,14 @@ pub fn Voyage.own_storm(self) -> Kind {
   // It's as good a fit as the answers have earned, and no worse.
   claim is_earned(result, @counted)
   claim (result == :fitted) == is_earned(:fitted, @counted)
-  claim (result == :level) == not is_earned(:rough, @counted)
+  claim (result == :level) == (findings.of(@counted)?.verdict() == :one_sided)
+
+  // The reading says that the gale disagreed just when its storm does.
+  claim findings.of(@counted)?.gale_disagreed() == (result == :disputed)
 
   found = findings.of(@counted) else panic("a storm comes after the watches")
   match found.verdict() {
-    :ahead | :behind | :level => :fitted
+    :ahead | :behind | :level => if found.gale_disagreed() { :disputed } else { :fitted }
     :mixed => :rough
     :one_sided => :level
   }
@@ -339,6 +344,11 @@ pub proof fn fitted_frames_bear_out_reading(trip: Voyage, leftward: Flash, right
   require leftward.heading() == :leftward and rightward.heading() == :rightward
   claim findings.of(trip.counted) is some(found)
     and (rightward.offset() - leftward.offset() - 2 * found.lead_ms).abs() <= 61
+
+  if trip.phase is :landfall(some(past)) {
+    prove leftward.offset() == past.reading.leftward
+    prove rightward.offset() == past.reading.rightward
+  }
 }
 
 // The storm has the last watch's sea, since that's the speed at which its offsets were found.
@@ -531,7 +541,7 @@ pub fn Voyage.can_stay_out(self) -> Bool {
   if @phase is not :storm_warning | :landfall(_) { return false }
   if RoundNumber.of(@counted[0].round + 1) is none { return false }
   match @own_storm() {
-    :fitted => @phase is :landfall(_)
+    :fitted | :disputed => @phase is :landfall(_)
     :rough => true
     :level => false
   }

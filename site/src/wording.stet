@@ -22,15 +22,17 @@ pub fn gap_detail(flash: Flash) -> Text {
 
 // The storm that follows the watches is only a level one if the answers were too one-sided.
 pub table storm_warning(kind: Kind) -> Str {
-  :fitted => "These sparks have been fitted to your eye."
-  :rough  => "Your answers were too mixed to read, so where these sparks go is a rough guess."
-  :level  => "Your answers were too one-sided to read, so the storm has no gaps."
+  :fitted   => "These sparks have been fitted to your eye."
+  :disputed => "The gale disagreed with your other watches, so where these sparks go is a rough guess."
+  :rough    => "Your answers were too mixed to read, so where these sparks go is a rough guess."
+  :level    => "Your answers were too one-sided to read, so the storm has no gaps."
 }
 
 pub table storm_placing(kind: Kind) -> Str {
-  :fitted => "Each spark was put where your answers in the gale said that it would look attached."
-  :rough  => "Your answers were too mixed to read, so each spark’s place was a rough guess."
-  :level  => "Nothing was fitted to you this time. If a spark seemed to trail, that gap was your own."
+  :fitted   => "Each spark was put where your answers in the gale said that it would look attached."
+  :disputed => "The gale disagreed with your other watches, so each spark’s place was a rough guess."
+  :rough    => "Your answers were too mixed to read, so each spark’s place was a rough guess."
+  :level    => "Nothing was fitted to you this time. If a spark seemed to trail, that gap was your own."
 }
 
 pub fn storm_headline(flashes: [Flash]) -> Str {
@@ -89,7 +91,13 @@ pub fn verdict_detail(found: Findings) -> Text {
   }
 }
 
-// This follows the verdict's detail, while a further round is on offer.
+// This follows the verdict's detail.
+pub fn gale_note(found: Findings) -> Str {
+  if not found.gale_disagreed() { return "" }
+  " The gale disagreed with your other watches, so this reading is rough."
+}
+
+// This comes last, while a further round is on offer.
 pub fn suggestion(found: Findings) -> Str {
   match found.verdict() {
     :level => " You can also stay out for more sparks, which may bring out a small lead."

@@ -39,6 +39,18 @@ test "a verdict's words carry its figures" {
     == "Your answers were too mixed to read"
 }
 
+test "a stray gale makes any reading rough, with or without a figure, unless it went unread" {
+  stray = Findings { lead_ms: 25, margin_ms: 23, bias_ms: 0, has_stray_gale: true }
+  for lead_ms in [25, 0, -25] {
+    expect gale_note(Findings { ..stray, lead_ms })
+      == " The gale disagreed with your other watches, so this reading is rough."
+  }
+
+  expect gale_note(Findings { ..stray, has_stray_gale: false }) == ""
+  expect gale_note(Findings { ..stray, margin_ms: 41 }) == ""
+  expect gale_note(Findings { ..stray, has_one_sided_watch: true }) == ""
+}
+
 test "the first screen gives no figure for a lead that's within its margin" {
   lines = [13, 12, -12, -13].map(lead_ms => last_entry(Entry {
     at: Moment.epoch(),

@@ -1,6 +1,8 @@
 // What there is to read, on a phone that's held sideways.
 import test_tabs { BoundingBox, BrowserTab, css, wait }
-import ./players { await_question, open_page }
+import ./players { await_question, open_page, skip }
+import ./rounds { Player, offer, sixty }
+import ./sailors { Eye }
 
 with test_tabs
 
@@ -51,4 +53,59 @@ test "a lesson opens with its heading, picture, caption and buttons in view" {
     "Skip practice",
   ]
   check_card_is_whole(tab, wide, high)
+}
+
+// These are phones, both sides of the height at which cards close up, and larger windows.
+const windows = [
+  (568, 320), (568, 360), (568, 430), (568, 545), (667, 331), (740, 360), (844, 320), (844, 390),
+  (932, 430), (932, 544), (932, 545), (1280, 320), (1280, 720),
+]
+
+fn check_card_in_every_window(tab: BrowserTab) {
+  for (wide, high) in windows {
+    tab.resize(wide, high, pixel_ratio: 0.25)  // A coarser canvas is quicker to paint.
+    check_card_is_whole(tab, wide, high)
+  }
+
+  tab.resize(400, 520, pixel_ratio: 0.25)
+}
+
+fn check_briefings(edit player: Player, eyes: [Eye; 3], slips: [Int] = []) {
+  for sea, eye in eyes {
+    check_card_in_every_window(player.tab)
+    player.tab.click("Take the watch")
+    player.answer(sea, 16, eye, slips: slips)
+  }
+}
+
+// The first screen has its longest line from the log, and the warnings are those with the most
+// words and the most buttons.
+test "every card of a voyage is whole in sideways windows down to 568 by 320" {
+  set_time_limit(600s)
+  tab = open_page()
+  log =
+    `{"entries":[{"at":"2027-02-27T09:00:00Z","lead_ms":-150,"margin_ms":27,"may_be_more":true}]}`
+  tab.store(:local, "logbook", log)
+  tab.reload()
+  expect tab.has_text(css(".story"), "or further behind")
+  check_card_in_every_window(tab)
+  tab.click("Come aboard")
+  check_card_in_every_window(tab)
+  for button in ["Try a few", "Next spark", "Next spark", "Next spark"] {
+    tab.click(button)
+    await_question(tab)
+    tab.press("right")
+    check_card_in_every_window(tab)
+  }
+
+  tab.click("Finish practice")
+  wait(1s)
+  var player = Player { tab }
+  check_briefings(edit player, [sixty, sixty, Eye { lead: 5 }])
+  expect tab.has_text(css(".story"), "The gale disagreed")
+  check_card_in_every_window(tab)
+  for button in [skip, offer] { tab.click(button) }
+  check_briefings(edit player, [sixty; 3], slips: [4, 6])
+  expect tab.has_text(css(".story"), "too mixed") and tab.is_visible(offer)
+  check_card_in_every_window(tab)
 }

@@ -62,8 +62,7 @@ These limits apply to every rule below.
   A practice answer can't be changed, and nor can the answer that ends a watch.
 - Proved: a change starts a rest. That the rest lasts for half a second is only tested.
 - Only tested: that the reading, the chart and the log then come out as for a player who never slipped,
-  that a held key changes nothing, which side is lit, that the buttons are dim between questions, and
-  that the swell's briefing fits windows as small as 320 by 460 and 568 by 320.
+  that a held key changes nothing, which side is lit, and that the buttons are dim between questions.
 
 **Leftward and rightward sweeps are equally frequent, so a side preference can't pass for lag.**
 - Proved: a round has each of the three watches once. A watch ends with eight answers for each direction,
@@ -228,6 +227,9 @@ rest of it, the captions and the table are only tested.
 - The last ten readings are kept in the browser. A voyage in progress doesn't survive a reload, so
   from its first counted answer until the last screen, the browser asks before leaving. A reload also
   ends the chance to stay out.
+- The first screen, the instructions, the lessons, the briefings and the storm's warning each fit whole
+  in sideways windows down to 568 by 320, and scroll where they don't fit. The swell's briefing fits
+  upright ones down to 320 by 460. That's only tested, in a range of windows.
 - With reduced motion, the ship only rolls while there are sparks to watch.
 
 ## The code

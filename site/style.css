@@ -62,6 +62,7 @@ button.primary:hover { background: #ffd697; }
   position: fixed;
   inset: 0 auto 0 0;
   display: grid;
+  grid-auto-rows: max-content;  /* A card that's too tall scrolls, and doesn't crop its frozen frame. */
   align-content: safe center;
   gap: 1.1rem;
   width: min(37rem, 52vw);
@@ -98,15 +99,19 @@ button.primary:hover { background: #ffd697; }
   .story > p, .story li { font-size: 1rem; }
 }
 
-/* The swell's briefing is the longest, so on a short screen it closes up to keep its buttons in view. */
+/* On a short screen a card closes up, to keep all of itself in view. If the screen is upright, only
+   the swell's briefing needs to, as it's the longest. */
 
 @media (max-height: 34rem) {
   .story:has(.slips) { gap: 0.5rem; padding-block: 0.75rem; }
   .story:has(.slips) > p { margin: 0; line-height: 1.35; }
 }
 
-@media (max-height: 34rem) and (min-aspect-ratio: 1/1) {
-  .story:has(.slips) { width: min(37rem, max(52vw, 24rem)); padding-inline: 1.4rem 1rem; }
+@media (max-height: 34rem) and (orientation: landscape) {
+  .story { gap: 0.5rem; width: min(37rem, max(52vw, 24rem)); padding: 0.75rem 1rem 0.75rem 1.4rem; }
+  .story > p, .story li { margin: 0; line-height: 1.35; }
+  .story .frozen { display: grid; grid-template-columns: minmax(0, 1fr) 8.5rem; width: min(100%, 8.5rem + 72vh); }
+  .story .frozen figcaption { align-content: center; }
 }
 
 @keyframes appear { from { opacity: 0; } }

@@ -17,10 +17,12 @@ fn is_inside(inner: BoundingBox, outer: BoundingBox) -> Bool {
 fn check_card_is_whole(tab: BrowserTab, wide: Int, high: Int) {
   window = BoundingBox { x: 0.0, y: 0.0, width: F64(wide), height: F64(high) }
   for box in tab.bounding_boxes(css(".story *")) { expect is_inside(box, window) }
-  if tab.count(css(".frozen")) > 0 {
-    frame = tab.bounding_box(css(".frozen"))
-    for box in tab.bounding_boxes(css(".frozen *")) { expect is_inside(box, frame) }
-  }
+  if tab.count(css(".frozen")) > 0 { check_frame_is_whole(tab) }
+}
+
+fn check_frame_is_whole(tab: BrowserTab) {
+  frame = tab.bounding_box(css(".frozen"))
+  for box in tab.bounding_boxes(css(".frozen *")) { expect is_inside(box, frame) }
 }
 
 const phones = [(568, 320), (667, 331), (844, 390)]
@@ -53,6 +55,18 @@ test "a lesson opens with its heading, picture, caption and buttons in view" {
     "Skip practice",
   ]
   check_card_is_whole(tab, wide, high)
+}
+
+test "a lesson that's too tall for its window scrolls, and doesn't crop its frozen frame" {
+  set_time_limit(120s)
+  tab = open_page()
+  for button in ["Come aboard", "Try a few"] { tab.click(button) }
+  await_question(tab)
+  tab.press("left")
+  for (wide, high) in [(568, 200), (280, 320)] {
+    tab.resize(wide, high)
+    check_frame_is_whole(tab)
+  }
 }
 
 // These are phones, both sides of the height at which cards close up, and larger windows.

@@ -142,10 +142,23 @@ test "someone who only ever says left is given no lead" {
   tab = sail([Eye { bias: 1000 }; 3])
   expect tab.is_visible("Your answers were too one-sided to read")
   expect tab.is_visible("Every spark was level with the mast")
-  expect tab.has_text(css(".report"), "You leaned toward “left”")
+  expect tab.has_text(css(".report"), "You leaned toward “left”, by 151 ms.")
   expect tab.count(css(".report td", text: "0 cm")) == 3
   expect tab.stored(:local, "logbook") == earlier_log
   expect not tab.overflows_horizontally(css("html"))
+}
+
+test "a reading that's refused for a liking doesn't go on to deny it" {
+  set_time_limit(300s)
+  tab = open_page()
+  stand_watches(tab, [Eye { bias: 1000 }, Eye { bias: -1000 }, Eye { lead: 60 }])
+  expect not tab.screen().contains("The gale disagreed")
+  tab.click(skip)
+  expect tab.is_visible("Your answers were too one-sided to read")
+  expect tab.has_text(css(".report"), "That shows a liking for one side")
+  for denied in ["no clear liking", "The gale disagreed"] {
+    expect not tab.screen().contains(denied)
+  }
 }
 
 test "a storm that's too slow to have sparks can be skipped, for the whole reading" {
@@ -159,6 +172,7 @@ test "a storm that's too slow to have sparks can be skipped, for the whole readi
   expect tab.is_visible("The storm") and sparks_done(tab) == 0
   tab.click(skip)
   expect tab.is_visible("Your eye runs 56 ms ahead of the world")
+  expect tab.has_text(css(".report"), "You showed no clear liking.")
   expect tab.count(css(".strip")) == 3 and tab.count(css(".report td")) == 18
   expect tab.is_focused(css("h1", text: "The storm was skipped")) and tab.count(css(".frozen")) == 0
   expect logged(tab) == [(56, 15)]

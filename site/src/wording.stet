@@ -142,6 +142,10 @@ fn or_more(lead_ms: Int, may_be_more: Bool) -> Str {
 }
 
 pub fn bias_note(found: Findings) -> Text {
+  // A liking is denied just when it's within the margin, and the answers weren't refused for one.
+  claim (result == "You showed no clear liking.")
+    == (found.verdict() != :one_sided and found.bias_ms.abs() <= found.margin_ms)
+
   if found.bias_ms.abs() <= found.margin_ms { return "You showed no clear liking." }
 
   // Someone who needs a spark to be to the right before it looks level has been saying "left".

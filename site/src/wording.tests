@@ -39,6 +39,19 @@ test "a verdict's words carry its figures" {
     == "Your answers were too mixed to read"
 }
 
+test "no reading both finds a liking and denies one, and every reading does one or the other" (
+  lead_ms: i8,
+  margin_ms: u8,
+  bias_ms: i8,
+  has_one_sided_watch: Bool,
+) {
+  found = Findings { lead_ms, margin_ms, bias_ms, has_one_sided_watch }
+  said = verdict_detail(found) + bias_note(found)
+  finds_one = said.contains("shows a liking") or said.contains("You leaned toward")
+  expect said.contains("no clear liking") != finds_one
+  expect said.contains("You leaned toward") == (found.bias_ms.abs() > found.margin_ms)
+}
+
 test "a stray gale makes any reading rough, with or without a figure, unless it went unread" {
   stray = Findings { lead_ms: 25, margin_ms: 23, bias_ms: 0, has_stray_gale: true }
   for lead_ms in [25, 0, -25] {

@@ -75,6 +75,8 @@ These limits apply to every rule below.
   answer within a watch, such as someone who only ever presses one button.
 - A first round goes unread, as too one-sided, if 14 of a watch's 16 answers are the same side. That's
   proved when all 16 are. That the line falls at 14 is only tested.
+- Proved: "You showed no clear liking." is given just when the mean liking is within the margin and the
+  answers aren't too one-sided.
 - Proved: the headline only says ahead or behind if the lead is beyond its margin, and then it gives
   that lead. The log gets the same lead and margin, unless the answers went unread.
 - Only tested: that an eye with no lead, whose answers vary and favor one side, is told of a lead in at

@@ -146,7 +146,10 @@ pub fn bias_note(found: Findings) -> Text {
   claim (result == "You showed no clear liking.")
     == (found.verdict() != :one_sided and found.bias_ms.abs() <= found.margin_ms)
 
-  if found.bias_ms.abs() <= found.margin_ms { return "You showed no clear liking." }
+  if found.bias_ms.abs() <= found.margin_ms {
+    // Opposite likings in two watches cancel out in the mean.
+    return if found.verdict() == :one_sided { "" } else { "You showed no clear liking." }
+  }
 
   // Someone who needs a spark to be to the right before it looks level has been saying "left".
   side = if found.bias_ms > 0 { "left" } else { "right" }

@@ -30,10 +30,10 @@ function prepare() {
 }
 
 // This runs in the page. The answers are those of a sharp eye with a lead of 60, in any sea.
-async function standWatch() {
+async function takeWatch(sparks) {
   const sides = { leftward: [..."RRLRLLRL"], rightward: [..."LLRRRLRL"] };
   await press("Take the watch");
-  for (let spark = 0; spark < 16; spark++) {
+  for (let spark = 0; spark < sparks; spark++) {
     await waitFor(() => document.querySelector(".asking"));
     const heading = document.querySelector("#seascape").ariaLabel.split(" ").pop();
     await press(sides[heading].shift() === "L" ? "Left" : "Right");
@@ -41,8 +41,25 @@ async function standWatch() {
   }
 }
 
-// This runs in the page. It compares pictures of a mark's place, without the mark and with it.
-async function describe(without, withMark) {
+// This runs in the page. A mark is anything that takes up room, and has no words or picture.
+function findMarks() {
+  for (const animation of document.getAnimations()) animation.finish();
+  window.marks = [...document.querySelectorAll("main :empty:not(canvas, svg *)")]
+    .filter(mark => mark.offsetWidth > 1 && mark.offsetHeight > 1);
+  for (const mark of marks) mark.style.visibility = "hidden";
+  return marks.map(mark => [...mark.classList]);
+}
+
+// This runs in the page, and returns the mark's place.
+function showMark(index, isShown) {
+  marks[index].style.visibility = isShown ? "" : "hidden";
+  marks[index].scrollIntoView({ block: "nearest", behavior: "instant" });
+  const { x, y, width, height } = marks[index].getBoundingClientRect();
+  return { x: x + scrollX, y: y + scrollY, width, height, scale: 1 };
+}
+
+// This runs in the page. It compares pictures of a mark's place, with the mark and without it.
+async function describe(withMark, without) {
   const read = async png => {
     const image = await createImageBitmap(new Blob([Uint8Array.from(atob(png), c => c.charCodeAt())]));
     const pen = new OffscreenCanvas(image.width, image.height).getContext("2d");
@@ -60,35 +77,40 @@ async function describe(without, withMark) {
   return ["blank", "solid", "hollow"][strokes] ?? "dashed";
 }
 
-// How each match looks by itself, with none of its neighbors over or under it.
-async function looksOf({ send, run }, selector) {
-  const count = await run(selector => document.querySelectorAll(selector).length, selector);
-  const looks = [];
-  for (let index = 0; index < count; index++) {
-    const picture = async isShown => {
-      const clip = await run((selector, index, isShown) => {
-        const mark = document.querySelectorAll(selector)[index];
-        for (const other of mark.parentNode.children) other.style.visibility = "hidden";
-        if (isShown) mark.style.visibility = "";
-        mark.scrollIntoView({ block: "nearest", behavior: "instant" });
-        const { x, y, width, height } = mark.getBoundingClientRect();
-        return { x: x + scrollX, y: y + scrollY, width, height, scale: 1 };
-      }, selector, index, isShown);
-      return (await send("Page.captureScreenshot", { clip })).data;
-    };
-    looks.push(await run(describe, await picture(false), await picture(true)));
+// How each mark on the screen looks by itself, with no other over or under it.
+async function lookAtMarks({ send, run }, forced, theme) {
+  await send("Emulation.setEmulatedMedia", {
+    features: [{ name: "forced-colors", value: forced }, { name: "prefers-color-scheme", value: theme }],
+  });
+  const seen = [];
+  for (const [index, classes] of (await run(findMarks)).entries()) {
+    const picture = async isShown =>
+      (await send("Page.captureScreenshot", { clip: await run(showMark, index, isShown) })).data;
+    seen.push({ classes, look: await run(describe, await picture(true), await picture(false)) });
   }
-  return looks;
+  return seen;
 }
 
-async function inEachTheme({ send, run }, check) {
+// Whatever the marks are, forced colors neither hide one nor make unlike ones alike. `expected`
+// then says how many of them have a class, and how those look.
+async function checkMarks(page, expected) {
+  const usual = await lookAtMarks(page, "none", "dark");
   for (const theme of ["dark", "light"]) {
-    console.log(`With ${theme} forced colors`);
-    await send("Emulation.setEmulatedMedia", {
-      features: [{ name: "forced-colors", value: "active" }, { name: "prefers-color-scheme", value: theme }],
-    });
-    await run(() => document.getAnimations().forEach(animation => animation.finish()));
-    await check();
+    const forced = await lookAtMarks(page, "active", theme);
+    for (const [index, { classes, look }] of forced.entries()) {
+      const name = `With ${theme} forced colors, "${classes.join(" ")}"`;
+      assert(look !== "blank" || usual[index].look === "blank", `${name} vanishes`);
+      const twin = forced.find((other, at) => other.look === look && usual[at].look !== usual[index].look);
+      assert(!twin, `${name} looks like "${twin?.classes.join(" ")}"`);
+    }
+
+    for (const [name, looks] of Object.entries(expected)) {
+      const counts = {};
+      for (const { look } of forced.filter(mark => mark.classes.includes(name))) {
+        counts[look] = (counts[look] ?? 0) + 1;
+      }
+      assert.deepEqual({ theme, name, counts }, { theme, name, counts: looks });
+    }
   }
 }
 
@@ -96,20 +118,20 @@ await withPage(prepare, async page => {
   const { send, run } = page;
   await send("Emulation.setDeviceMetricsOverride", { width: 400, height: 520, deviceScaleFactor: 1, mobile: false });
   for (const label of ["Come aboard", "Skip practice"]) await run(label => press(label), label);
-  for (let sea = 0; sea < 3; sea++) await run(standWatch);
+  for (let sea = 0; sea < 3; sea++) await run(takeWatch, 16);
   await run(() => press("Skip to your reading"));
   const headline = await run(async () => (await waitFor(() => document.querySelector(".report h2"))).innerText);
   assert.equal(headline, "Your eye runs 56 ms ahead of the world");
 
-  // Each count is of the three strips, and then of the key.
-  await inEachTheme(page, async () => {
-    for (const [selector, count, look] of [
-      [".chart .dot.ahead", 24 + 1, "solid"],
-      [".chart .dot:not(.ahead)", 24 + 1, "hollow"],
-      [".chart .level", 3 + 1, "solid"],
-      [".chart .mast", 3, "dashed"],
-    ]) {
-      assert.deepEqual(await looksOf(page, selector), Array(count).fill(look), `${selector} should be ${look}`);
-    }
+  // The key has one more of each mark than the three strips do, apart from the mast.
+  await checkMarks(page, {
+    dot: { solid: 24 + 1, hollow: 24 + 1 },
+    ahead: { solid: 24 + 1 },
+    level: { solid: 3 + 1 },
+    mast: { dashed: 3 },
   });
+
+  await run(() => press("Stay out for 48 more sparks"));
+  await run(takeWatch, 5);
+  await checkMarks(page, { done: { solid: 5 } });
 });

@@ -20,7 +20,7 @@ async function serve(site) {
 }
 
 // Returns a function that sends one command of the DevTools protocol, and gives its result.
-function connect(chromium) {
+function connect(chromium, ended) {
   const waiting = new Map();
   let sent = 0, unread = "";
   chromium.stdio[4].setEncoding("utf8").on("data", text => {
@@ -29,6 +29,7 @@ function connect(chromium) {
     for (const message of messages.map(it => JSON.parse(it))) waiting.get(message.id)?.(message);
   });
   return (method, params, sessionId) => new Promise((resolve, reject) => {
+    ended.then(() => reject(new Error(`${method}: Chromium has ended`)), reject);
     waiting.set(++sent, ({ result, error }) =>
       error ? reject(new Error(`${method}: ${error.message}`)) : resolve(result));
     chromium.stdio[3].write(JSON.stringify({ id: sent, method, params, sessionId }) + "\0");
@@ -45,7 +46,8 @@ export async function withPage(prepare, use) {
   const chromium = spawn(process.env.CHROME_PATH ?? "chromium", flags, {
     stdio: ["ignore", "ignore", "ignore", "pipe", "pipe"],
   });
-  const command = connect(chromium);
+  const ended = once(chromium, "exit");
+  const command = connect(chromium, ended);
   try {
     const { targetId } = await command("Target.createTarget", { url: "about:blank" });
     const { sessionId } = await command("Target.attachToTarget", { targetId, flatten: true });
@@ -62,9 +64,8 @@ export async function withPage(prepare, use) {
     await send("Page.navigate", { url: `http://127.0.0.1:${server.address().port}/` });
     await use({ send, run });
   } finally {
-    command("Browser.close");
-    await once(chromium, "exit");
     server.close();
+    await Promise.allSettled([command("Browser.close"), ended]);
     await rm(profile, { recursive: true, force: true, maxRetries: 5 });
   }
 }

@@ -14,6 +14,7 @@ rounds to sharpen the reading.
     stet run --watch    # serves it at http://127.0.0.1:8080
     stet prove          # proves the claims
     stet test           # runs the tests, of which the page's need Chromium
+    stet test --scripts # also runs test/, which looks at the page with forced colors
     stet release        # writes the site to site/dist
 
 It's written in Stet and needs Node 22.15 or later. Stet's pages are experimental, and this one has
@@ -232,6 +233,8 @@ rest of it, the captions and the table are only tested.
 - The first screen, the instructions, the lessons, the briefings and the storm's warning each fit whole
   in sideways windows down to 568 by 320, and scroll where they don't fit. The swell's briefing fits
   upright ones down to 320 by 460. That's only tested, in a range of windows.
+- With forced colors, dark or light, the chart's dots are still filled or hollow, each level is a solid
+  line and the mast is a dashed one. The pips keep their own colors. That's only tested.
 - With reduced motion, the ship only rolls while there are sparks to watch.
 
 ## The code

@@ -132,7 +132,9 @@ button.primary:hover { background: #ffd697; }
 .top-bar h1 { font-size: 1.2rem; color: inherit; }
 .top-bar p { font-size: 0.85rem; line-height: 1; }
 .top-bar button { color: inherit; }
-.pips { display: flex; gap: 3px; margin-top: 0.4rem; }
+
+/* The pips lie on the sky, which no theme changes, so they keep their own colors. */
+.pips { display: flex; gap: 3px; margin-top: 0.4rem; forced-color-adjust: none; }
 .pips span { width: 6px; height: 6px; border-radius: 50%; background: var(--line); }
 .pips .done { background: var(--lamp); }
 

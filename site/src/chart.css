@@ -28,3 +28,10 @@ figcaption .level { height: 1rem; }
 .ticks { position: relative; height: 2rem; color: var(--faint-ink); font-size: 0.85rem; }
 .ticks span { position: absolute; top: 0.3rem; translate: -50% 0; }
 small { display: block; }
+
+/* Forced colors wipe out any background that isn't one of the theme's own. The mast is dashed, since
+   a theme may have no second color that stands out. */
+@media (forced-colors: active) {
+  .dot.ahead, .level { background: CanvasText; }
+  .mast { width: 0; border-left: 2px dashed CanvasText; }
+}

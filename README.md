@@ -13,8 +13,7 @@ rounds to sharpen the reading.
 
     stet run --watch    # serves it at http://127.0.0.1:8080
     stet prove          # proves the claims
-    stet test           # runs the tests, of which the page's need Chromium
-    stet test --scripts # also runs test/, which looks at the page with forced colors
+    stet test --scripts # runs the tests, of which the page's need Chromium
     stet release        # writes the site to site/dist
 
 It's written in Stet and needs Node 22.15 or later. Stet's pages are experimental, and this one has
@@ -40,7 +39,8 @@ These limits apply to every rule below.
   into that frame at the watch's full speed. Each frame is sent to be painted before it's judged.
 - Proved: an answer to a watch's question is kept once, with its side and with the sea, direction and
   offset of the last spark. Only putting a slip right or dropping a further round alters it. Practice
-  adds no answer, and nor does a press with no question up, though that can change the latest answer.
+  adds no answer, and nor does a press with no question up, though until the next spark that can change
+  the latest answer.
 - Proved: a spark that's missed, paused over or stuttered never counts.
 - Once the tab has been hidden, no answer can be given or changed for an earlier spark. That's proved
   from the moment when the hiding is noticed. That it's always noticed, however brief, is only tested,
@@ -89,8 +89,7 @@ These limits apply to every rule below.
 **A storm claims no fit that it hasn't got.**
 - Proved: the storm that follows the watches counts as fitted just when the answers were read and the
   gale's mean lead is within 30 ms of the voyage's, either way. That's judged afresh after each counted
-  round. The gaps in a fitted storm's frozen frames then average out as near to the reading, to within
-  a millisecond.
+  round. So the sparks in a fitted storm's frozen frames are, on average, within 31 ms of that lead.
 - Proved: if the answers were read and the gale is further out, the storm and the reading both count as
   rough, because the gale disagreed. After answers that are too mixed, the storm counts as a rough guess
   for that reason. Both of those storms still use the gale's levels. After answers that are too
@@ -214,7 +213,7 @@ rest of it, the captions and the table are only tested.
   offsets that changes sign with the direction. Offsets go up to 160 ms of the mast's travel.
 - A spark that's missed, paused over, or followed by a frame more than 80 ms late doesn't count, and
   another takes its place. So it's the counted sparks that are equal in each direction. A device
-  that can't draw 13 frames a second gets no sparks, and is told that the picture stuttered.
+  whose every frame is that late gets no sparks, and is told that the picture stuttered.
 - Hiding the tab drops a spark as a pause does, in practice and the storm too, but needs no Resume.
 - After an answer is tapped or clicked, a tap or click that begins within 400 ms presses nothing on
   the screen that follows, which is only tested. Keys aren't held back. On any screen, Stet's runtime
@@ -237,9 +236,17 @@ rest of it, the captions and the table are only tested.
   line and the mast is a dashed one. The pips keep their own colors. That's only tested.
 - With reduced motion, the ship only rolls while there are sparks to watch.
 
+## Known limits
+
+- Large text can crowd the sparks on a small phone.
+- A reset of the browser's graphics blanks the frozen frames.
+- Two overlapping touches count as neither.
+- A slow, uneven device may flash sparks that it never asks about.
+
 ## The code
 
-It's all in site/src.
+It's all in site/src, apart from the script in test/, which drives Chromium itself because a test's tab
+can't force colors.
 
 | Files | What they do |
 |-|-|

@@ -100,7 +100,7 @@ button.primary:hover { background: #ffd697; }
 }
 
 /* On a short screen a card closes up, to keep all of itself in view. If the screen is upright, only
-   the swell's briefing needs to, as it's the longest. */
+   the swell's briefing does, as it's the longest. */
 
 @media (max-height: 34rem) {
   .story:has(.slips) { gap: 0.5rem; padding-block: 0.75rem; }

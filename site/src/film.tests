@@ -1,7 +1,7 @@
 // Looks at every frame that the page paints, and goes by its pixels alone.
 import test_tabs { BrowserTab, TestColor, becomes_true, css, wait }
 import ./players {
-  begin_first_watch, columns, is_lamp, middle, open_page, question, sparks_done, stand_watches,
+  begin_first_watch, columns, is_lamp, middle, open_page, question, sparks_done, stand_first_round,
 }
 import ./sailors { Eye }
 
@@ -183,7 +183,7 @@ test "a replayed storm keeps its sparks apart, and freezes all but the one that 
   set_time_limit(600s)
   tab = open_page()
   opened = Clock.now()
-  stand_watches(tab, [Eye { lead: 10 }, Eye { lead: 10 }, Eye { lead: 40, bias: 15 }])
+  _ = stand_first_round(tab, [Eye { lead: 10 }, Eye { lead: 10 }, Eye { lead: 40, bias: 15 }])
   tab.click("Ride it out")
   expect becomes_true(30s, () => sparks_done(tab) == 5)
   var film = Film(tab, opened)

@@ -1,7 +1,9 @@
 // A gale that disagrees with the other watches, as a player sees it.
 import test_tabs { BrowserTab, css }
-import ./players { await_landfall, logged, open_page, skip, skip_to_watches, stand_watches }
-import ./rounds { Player, ahead_by, offer, reading, sixty }
+import ./players {
+  Player, ahead_by, await_landfall, logged, offer, open_page, reading, sixty, skip,
+  stand_first_round,
+}
 import ./sailors { Eye }
 
 with test_tabs
@@ -10,19 +12,11 @@ const disagreed = "The gale disagreed with your other watches, so"
 
 // The player judges the slower seas well, and in the gale takes each side by turns.
 fn guess_in_gale(tab: BrowserTab) -> Player {
-  skip_to_watches(tab)
-  var player = Player { tab }
-  for sea in 0..2 {
-    tab.click("Take the watch")
-    player.answer(sea, 16, sixty)
-  }
-
-  tab.click("Take the watch")
-  for _ in 0..16 {
-    player.notes.answer(tab, 2, (heading, _, done) => {
-      if (heading == :leftward) == (done % 2 == 0) { :left } else { :right }
-    })
-  }
+  var player = Player(tab)
+  for _ in 0..2 { player.stand_watch(sixty) }
+  player.stand_watch_by(spark => {
+    if (spark.heading == :leftward) == (spark.number % 2 == 1) { :left } else { :right }
+  })
 
   player
 }
@@ -68,7 +62,7 @@ test "the gale is judged afresh after a further round" {
   var player = guess_in_gale(tab)
   tab.click(skip)
   expect tab.screen().contains(disagreed)
-  player.stay_out(2, sixty)
+  player.stay_out([sixty; 3])
   expect tab.screen().contains("fitted to your eye") and not tab.screen().contains(disagreed)
   tab.click("Ride it out")
   await_landfall(tab)
@@ -81,7 +75,7 @@ test "a gale that's just 30 ms from the voyage's lead agrees, and one that's 34 
   (lead, figure, gale_lead, agrees) =
     each((100, (71, 17), "101 ms", true), (5, (38, 14), "4 ms", false))
   tab = open_page()
-  stand_watches(tab, [sixty, sixty, Eye { lead }])
+  _ = stand_first_round(tab, [sixty, sixty, Eye { lead }])
   expect tab.screen().contains("fitted to your eye") == agrees
   expect tab.screen().contains(disagreed) != agrees
   tab.click(skip)

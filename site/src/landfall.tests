@@ -1,8 +1,8 @@
 import random
 import test_tabs { BrowserTab, becomes_true, css, wait }
 import ./players {
-  answer_watches, await_landfall, columns, is_lamp, is_spark, logged, middle, open_page, skip,
-  sparks_done, stand_watches,
+  Habits, Player, await_landfall, columns, is_lamp, is_spark, logged, middle, open_page, skip,
+  sparks_done, stand_first_round,
 }
 import ./sailors { Eye }
 
@@ -10,10 +10,10 @@ with test_tabs
 
 const earlier_log = `{"entries":[{"at":"2027-02-27T09:00:00Z","lead_ms":41,"margin_ms":15}]}`
 
-fn sail(eyes: [Eye; 3], is_distracted: Bool = false) -> BrowserTab {
+fn sail(eyes: [Eye; 3], habits: Habits = Habits {}) -> BrowserTab {
   tab = open_page()
   tab.store(:local, "logbook", earlier_log)
-  stand_watches(tab, eyes, is_distracted: is_distracted)
+  _ = stand_first_round(tab, eyes, habits: habits)
   tab.click("Ride it out")
   expect tab.is_visible("The storm") and not tab.is_visible("Left")
   await_landfall(tab)
@@ -111,7 +111,7 @@ test "the report gives each watch's lead, with the liking for one side kept apar
   // Missed sparks, pauses and the presses that follow them make no difference to any figure.
   tab = sail(
     [Eye { lead: 30, bias: 20 }, Eye { lead: 50, bias: 20 }, Eye { lead: 80, bias: 20 }],
-    is_distracted: true,
+    habits: Habits { is_distracted: true },
   )
   tab.resize(1280, 800)
   tab.click("See your reading")
@@ -151,7 +151,7 @@ test "someone who only ever says left is given no lead" {
 test "a reading that's refused for a liking doesn't go on to deny it" {
   set_time_limit(300s)
   tab = open_page()
-  stand_watches(tab, [Eye { bias: 1000 }, Eye { bias: -1000 }, Eye { lead: 60 }])
+  _ = stand_first_round(tab, [Eye { bias: 1000 }, Eye { bias: -1000 }, Eye { lead: 60 }])
   expect not tab.screen().contains("The gale disagreed")
   tab.click(skip)
   expect tab.is_visible("Your answers were too one-sided to read")
@@ -164,7 +164,7 @@ test "a reading that's refused for a liking doesn't go on to deny it" {
 test "a storm that's too slow to have sparks can be skipped, for the whole reading" {
   set_time_limit(300s)
   tab = open_page()
-  stand_watches(tab, [Eye { lead: 60 }; 3])
+  _ = stand_first_round(tab, [Eye { lead: 60 }; 3])
   tab.set_frame_rate(10)
   expect tab.has_text(css(".story"), "These sparks have been fitted to your eye. Look at the star")
   tab.click("Ride it out")
@@ -181,7 +181,7 @@ test "a storm that's too slow to have sparks can be skipped, for the whole readi
 test "a skipped storm can still be watched, and a skipped replay leaves no frozen frames" {
   set_time_limit(300s)
   tab = open_page()
-  stand_watches(tab, [Eye { lead: 60 }; 3])
+  _ = stand_first_round(tab, [Eye { lead: 60 }; 3])
   tab.click(skip)
   expect tab.is_visible("The storm was skipped")
   tab.click("Watch your storm")
@@ -221,7 +221,7 @@ test "from any point in any storm, at any frame rate, one press brings back the 
 test "a lead that can't be told from none isn't said to keep pace" {
   set_time_limit(300s)
   tab = open_page()
-  stand_watches(tab, [Eye {}; 3])
+  _ = stand_first_round(tab, [Eye {}; 3])
   tab.click(skip)
   expect tab.texts(css(".report h2")) == ["No clear lead this time"]
   expect tab.has_text(css(".report > p"), "Your lead came to 0 ms, give or take 10 ms")
@@ -231,7 +231,7 @@ test "a lead that can't be told from none isn't said to keep pace" {
 test "answers that were too one-sided get only a storm with no gaps, and are told why" {
   set_time_limit(300s)
   tab = open_page()
-  answer_watches(tab, false, (_, _, _) => :left)
+  _ = stand_first_round(tab, [Eye { bias: 1000 }; 3])
   for words in ["too one-sided", "the storm has no gaps"] {
     expect tab.has_text(css(".story"), words)
   }
@@ -258,10 +258,13 @@ fn check_rough_guess(tab: BrowserTab) {
 test "a guesser's storm has the gale's offsets, and calls them a rough guess" {
   set_time_limit(300s)
   tab = open_page()
-  answer_watches(tab, false, (index, heading, offset) => {
-    var rng = random.new(1000 * (2 * index + Int(heading) + 1) + offset)
-    if rng.chance(0.5) { :left } else { :right }
-  })
+  var player = Player(tab)
+  for _ in 0..3 {
+    player.stand_watch_by(spark => {
+      var rng = random.new(1000 * (2 * spark.sea + Int(spark.heading) + 1) + spark.offset)
+      if rng.chance(0.5) { :left } else { :right }
+    })
+  }
 
   check_rough_guess(tab)
   tab.click("Ride it out")
@@ -285,7 +288,7 @@ test "a lead that may be more is logged that way, and an entry from before is le
   tab.store(:local, "logbook", saved)
   tab.reload()
   expect tab.is_visible("The last voyage in the log found a lead of 56 ms.")
-  stand_watches(tab, [Eye { lead: 250 }; 3])
+  _ = stand_first_round(tab, [Eye { lead: 250 }; 3])
   tab.click(skip)
   expect tab.is_visible("Your eye runs 150 ms ahead of the world")
   expect tab.has_text(css(".report"), "it may be more")
@@ -297,7 +300,7 @@ test "a lead that may be more is logged that way, and an entry from before is le
 test "a negative lead that may be more is said to be that or further behind" {
   set_time_limit(300s)
   tab = open_page()
-  stand_watches(tab, [Eye { lead: -250 }; 3])
+  _ = stand_first_round(tab, [Eye { lead: -250 }; 3])
   tab.click(skip)
   expect tab.is_visible("Your eye runs 150 ms behind the world")
   tab.reload()

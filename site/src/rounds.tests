@@ -1,66 +1,14 @@
 // Staying out for further rounds, as a player sees it.
 import test_tabs { BrowserTab, css, wait }
 import ./players {
-  Notes, await_landfall, await_question, logged, open_page, saved_entries, skip, skip_to_watches,
-  sparks_done,
+  Habits, ahead_by, await_landfall, await_question, back, dropped, figures, logged, offer,
+  open_page, reading, saved_entries, sixty, skip, sparks_done, stand_first_round,
 }
 import ./sailors { Eye }
 
 with test_tabs
 
-pub const offer = "Stay out for 48 more sparks"
 const suggestion = "stay out for more sparks"
-const back = "Back to your reading"
-pub const dropped = "That round was too one-sided to count."
-pub const sixty = Eye { lead: 60 }
-
-pub data Player { tab: BrowserTab, notes: Notes = Notes {} }
-
-// Comes aboard and stands a first round, which ends at the storm's warning.
-pub fn Player.new(tab: BrowserTab, eye: Eye, slips: [Int] = []) -> Player {
-  skip_to_watches(tab)
-  var player = Player { tab }
-  for sea in 0..3 {
-    expect not tab.screen().lower_ascii().contains("round") and not tab.is_visible(back)
-    tab.click("Take the watch")
-    player.answer(sea, 16, eye, slips: slips)
-  }
-
-  player
-}
-
-// `slips` are the sparks each way, counting from 1, that get the wrong button.
-pub fn Player.answer(edit self, sea: Int, count: Int, eye: Eye, slips: [Int] = []) {
-  for _ in 0..count {
-    @notes.answer(@tab, sea, (heading, offset, done) => {
-      if (eye.judge(heading, offset) == :right) != slips.has(done + 1) { :right } else { :left }
-    })
-  }
-}
-
-pub fn Player.stay_out(edit self, round: Int, eye: Eye, slips: [Int] = []) {
-  @tab.click(offer)
-  for sea, title in ["Long swell", "Stiff breeze", "Full gale"] {
-    expect @tab.texts(css("hgroup > *")) == ["Round {round} · Watch {sea + 1} of 3", title]
-    @tab.click("Take the watch")
-    expect @tab.is_visible("Round {round}") and @tab.count(css(".pips span")) == 16
-    expect @tab.count(css(".pips .done")) == 0
-    @answer(sea, 16, eye, slips: slips)
-  }
-
-  expect @tab.is_visible("Here comes the storm")
-}
-
-// The reading's headline, its count, and what it was before.
-pub fn reading(tab: BrowserTab) -> List<Text> { tab.texts(css(".report h2, .report .basis")) }
-
-pub fn ahead_by(ms: Int) -> Text { "Your eye runs {ms} ms ahead of the world" }
-
-// Each sea's leftward and rightward figures in the table.
-pub fn figures(tab: BrowserTab) -> List<Int> {
-  tab.texts(css(".report td:nth-child(3), .report td:nth-child(4)"))
-    .filter_map(cell => cell.strip_suffix(" ms")?.to_int())
-}
 
 // Every dot is inside its strip and apart from the others, and the directions don't mingle.
 fn check_chart_on_phone(tab: BrowserTab, each_way: Int) {
@@ -85,19 +33,19 @@ fn check_chart_on_phone(tab: BrowserTab, each_way: Int) {
 test "staying out twice sharpens the reading, and the log keeps only the latest" {
   set_time_limit(600s)
   tab = open_page()
-  var player = Player(tab, sixty)
+  var player = stand_first_round(tab, [sixty; 3])
   expect not tab.is_visible(offer)
   tab.click(skip)
   expect reading(tab) == [ahead_by(56), "From 48 sparks"] and logged(tab) == [(56, 15)]
   expect not tab.screen().contains(suggestion)
 
-  player.stay_out(2, sixty)
+  player.stay_out([sixty; 3])
   tab.click(skip)
   expect reading(tab) == [ahead_by(62), "From 96 sparks", "Before this round: 56 ± 15 ms."]
   expect tab.has_text(css(".report"), "give or take 9 ms") and logged(tab) == [(62, 9)]
   check_chart_on_phone(tab, 16)
 
-  player.stay_out(3, sixty)
+  player.stay_out([sixty; 3])
   tab.click(skip)
   expect reading(tab) == [ahead_by(61), "From 144 sparks", "Before this round: 62 ± 9 ms."]
   expect not tab.is_visible(offer) and logged(tab) == [(61, 8)]
@@ -105,7 +53,7 @@ test "staying out twice sharpens the reading, and the log keeps only the latest"
 
   // The next voyage starts from nothing, and has an entry of its own.
   tab.click("Sail again")
-  _ = Player(tab, sixty)
+  _ = stand_first_round(tab, [sixty; 3])
   tab.click(skip)
   expect reading(tab) == [ahead_by(56), "From 48 sparks"] and logged(tab) == [(56, 15), (61, 8)]
 }
@@ -113,12 +61,12 @@ test "staying out twice sharpens the reading, and the log keeps only the latest"
 test "a further round's searches go on from the first's, and the reading and storm come from both" {
   set_time_limit(600s)
   tab = open_page()
-  var player = Player(tab, sixty)
+  var player = stand_first_round(tab, [sixty; 3])
   tab.click("Ride it out")
   await_landfall(tab)
   first = figures(tab)
-  player.stay_out(2, Eye { lead: 100 })
-  for index, answers in player.notes.series {
+  player.stay_out([Eye { lead: 100 }; 3])
+  for index, answers in player.series {
     expect answers[8].offset == (if index % 2 == 0 { -first[index] } else { first[index] })
   }
 
@@ -135,9 +83,9 @@ test "a further round's searches go on from the first's, and the reading and sto
 test "answers that were too mixed can be read after staying out from the warning" {
   set_time_limit(600s)
   tab = open_page()
-  var player = Player(tab, sixty, slips: [4])
+  var player = stand_first_round(tab, [sixty; 3], habits: Habits { slips: [4] })
   expect tab.has_text(css(".story"), "a rough guess") and logged(tab).is_empty()
-  player.stay_out(2, sixty)
+  player.stay_out([sixty; 3])
   expect tab.has_text(css(".story"), "fitted to your eye") and not tab.is_visible(offer)
   tab.click(skip)
   expect reading(tab) == [ahead_by(56), "From 96 sparks", "Before this round: too mixed to read."]
@@ -151,12 +99,12 @@ test "a round that makes the answers too mixed takes the voyage's entry out of t
     `{"entries":[{"at":"2027-02-27T09:00:00Z","lead_ms":41,"margin_ms":15,"may_be_more":false}]}`
   tab.store(:local, "logbook", saved)
   earlier = saved_entries(tab)
-  var player = Player(tab, sixty)
+  var player = stand_first_round(tab, [sixty; 3])
   tab.click(skip)
   expect tab.texts(css(".history strong, .history .sparks"))
     == ["56 ± 15 ms", "48 sparks", "41 ± 15 ms", "48 sparks"]
 
-  player.stay_out(2, sixty, slips: [4, 6])
+  player.stay_out([sixty; 3], habits: Habits { slips: [4, 6] })
   expect tab.has_text(css(".story"), "a rough guess") and tab.is_visible(offer)
   tab.click(skip)
   expect reading(tab)[..2] == ["Your answers were too mixed to read", "From 96 sparks"]
@@ -168,15 +116,15 @@ test "two tabs keep an entry each, and a liking for one side is no lead after an
   set_time_limit(600s)
   liking = Eye { bias: 50 }
   one = open_page()
-  var first = Player(one, sixty)
+  var first = stand_first_round(one, [sixty; 3])
   one.click(skip)
   other = open_page()
-  var second = Player(other, liking)
+  var second = stand_first_round(other, [liking; 3])
   other.click(skip)
   expect logged(other) == [(0, 13), (56, 15)] and other.has_text(css(".report > p"), suggestion)
   untouched = saved_entries(other)[0]
 
-  first.stay_out(2, sixty)
+  first.stay_out([sixty; 3])
   finished_at = Clock.now()
   one.click(skip)
   expect one.texts(css(".history strong, .history .sparks"))
@@ -185,7 +133,7 @@ test "two tabs keep an entry each, and a liking for one side is no lead after an
   expect kept == untouched and finished_at - renewed.at < 1s
 
   for round in 2..=3 {
-    second.stay_out(round, liking)
+    second.stay_out([liking; 3])
     other.click(skip)
     expect reading(other)[..2] == ["No clear lead this time", "From {48 * round} sparks"]
     expect other.has_text(css(".report > p"), "Your lead came to 0 ms")
@@ -200,10 +148,10 @@ fn last_screen(tab: BrowserTab) -> List<Text> { tab.texts(css(".landfall > secti
 test "going back drops the round, and asks first if it has answers" {
   set_time_limit(600s)
   tab = open_page()
-  var player = Player(tab, sixty)
+  var player = stand_first_round(tab, [sixty; 3])
   tab.click("Ride it out")
   await_landfall(tab)
-  (screen, log, notes) = (last_screen(tab), saved_entries(tab), copy player.notes)
+  (screen, log, series) = (last_screen(tab), saved_entries(tab), copy player.series)
   expect tab.count(css(".frozen")) == 6 and reading(tab) == [ahead_by(56), "From 48 sparks"]
 
   for button in [offer, back] { tab.click(button) }
@@ -214,17 +162,17 @@ test "going back drops the round, and asks first if it has answers" {
   expect last_screen(tab) == screen
 
   for button in [offer, "Take the watch"] { tab.click(button) }
-  player.answer(0, 16, sixty)
+  player.answer(16, sixty)
   for button in [back, "Cancel", "Take the watch"] { tab.click(button) }
-  player.answer(1, 5, sixty)
+  player.answer(5, sixty)
   for button in ["Pause", back, "Cancel"] { tab.click(button) }
   expect tab.is_visible("Paused.") and sparks_done(tab) == 5
   for button in [back, "Drop this round"] { tab.click(button) }
   expect last_screen(tab) == screen and saved_entries(tab) == log and not tab.is_visible(dropped)
   expect tab.is_focused(css("h1"))
 
-  player.notes = notes
-  player.stay_out(2, sixty)
+  player.series = series
+  player.stay_out([sixty; 3])
   tab.click(skip)
   expect reading(tab) == [ahead_by(62), "From 96 sparks", "Before this round: 56 ± 15 ms."]
   expect logged(tab) == [(62, 9)]
@@ -233,7 +181,7 @@ test "going back drops the round, and asks first if it has answers" {
 test "going back to a warning's reading is like skipping its storm" {
   set_time_limit(600s)
   tab = open_page()
-  _ = Player(tab, sixty, slips: [4])
+  _ = stand_first_round(tab, [sixty; 3], habits: Habits { slips: [4] })
   for button in [offer, back] { tab.click(button) }
   expect tab.is_visible("The storm was skipped") and tab.is_visible(offer)
   expect reading(tab) == ["Your answers were too mixed to read", "From 48 sparks"]
@@ -243,9 +191,9 @@ test "a reload in a further round asks just when that round has an answer" {
   set_time_limit(600s)
   answers = each(0, 1)
   tab = open_page()
-  var player = Player(tab, sixty)
+  var player = stand_first_round(tab, [sixty; 3])
   for button in [skip, offer, "Take the watch"] { tab.click(button) }
-  player.answer(0, answers, sixty)
+  player.answer(answers, sixty)
   await_question(tab)
   tab.reload()
   expect tab.browser_messages() == List<Text>.filled(answers, "Leave site?")
@@ -255,11 +203,11 @@ test "a reload in a further round asks just when that round has an answer" {
 test "a one-sided round is dropped, and a double click on its last answer presses nothing" {
   set_time_limit(600s)
   tab = open_page()
-  var player = Player(tab, sixty)
+  var player = stand_first_round(tab, [sixty; 3])
   tab.click(skip)
   (screen, log) = (last_screen(tab), saved_entries(tab))
   for button in [offer, "Take the watch"] { tab.click(button) }
-  player.answer(0, 15, Eye { bias: 1000 })
+  player.answer(15, Eye { bias: 1000 })
   await_question(tab)
   tab.click("Left")
   buttons = tab.texts(css("footer button"))
@@ -279,7 +227,7 @@ test "a one-sided round is dropped, and a double click on its last answer presse
 test "the round's number doesn't push the pips toward the sparks" {
   set_time_limit(600s)
   tab = open_page()
-  _ = Player(tab, sixty)
+  _ = stand_first_round(tab, [sixty; 3])
   tab.resize(320, 568)
   tab.click("Ride it out")
   usual = tab.bounding_box(css(".pips")).y

@@ -1,7 +1,6 @@
 // What there is to read, on a phone that's held sideways.
 import test_tabs { BoundingBox, BrowserTab, css, wait }
-import ./players { await_question, open_page, skip }
-import ./rounds { Player, offer, sixty }
+import ./players { Habits, Player, await_question, offer, open_page, sixty, skip }
 import ./sailors { Eye }
 
 with test_tabs
@@ -84,14 +83,6 @@ fn check_card_in_every_window(tab: BrowserTab) {
   tab.resize(400, 520, pixel_ratio: 0.25)
 }
 
-fn check_briefings(edit player: Player, eyes: [Eye; 3], slips: [Int] = []) {
-  for sea, eye in eyes {
-    check_card_in_every_window(player.tab)
-    player.tab.click("Take the watch")
-    player.answer(sea, 16, eye, slips: slips)
-  }
-}
-
 // The first screen has its longest line from the log, and the warnings are those with the most
 // words and the most buttons.
 test "every card of a voyage is whole in sideways windows down to 568 by 320" {
@@ -115,11 +106,19 @@ test "every card of a voyage is whole in sideways windows down to 568 by 320" {
   tab.click("Finish practice")
   wait(1s)
   var player = Player { tab }
-  check_briefings(edit player, [sixty, sixty, Eye { lead: 5 }])
+  for eye in [sixty, sixty, Eye { lead: 5 }] {
+    check_card_in_every_window(tab)
+    player.stand_watch(eye)
+  }
+
   expect tab.has_text(css(".story"), "The gale disagreed")
   check_card_in_every_window(tab)
   for button in [skip, offer] { tab.click(button) }
-  check_briefings(edit player, [sixty; 3], slips: [4, 6])
+  for _ in 0..3 {
+    check_card_in_every_window(tab)
+    player.stand_watch(sixty, habits: Habits { slips: [4, 6] })
+  }
+
   expect tab.has_text(css(".story"), "too mixed") and tab.is_visible(offer)
   check_card_in_every_window(tab)
 }

@@ -1,16 +1,13 @@
 // Putting a slip right, as a player sees it.
 import test_tabs { BrowserTab, css, role, wait }
-import ./estimate { Side }
 import ./film { Film }
 import ./players {
-  await_question, begin_first_watch, logged, open_page, question, skip, skip_to_watches,
-  sparks_done,
+  Habits, Input, Player, ahead_by, at_once, await_question, begin_first_watch, dropped, figures,
+  logged, offer, open_page, opposite, question, reading, sixty, skip, sparks_done,
+  stand_first_round,
 }
-import ./rounds { Player, ahead_by, dropped, figures, offer, reading, sixty }
 
 with test_tabs
-
-const at_once = 200ms
 
 fn lit(tab: BrowserTab) -> List<Text> { tab.texts(css(".said")) }
 
@@ -186,41 +183,6 @@ test "a practice answer is final" {
   expect tab.texts(css("h1")) == ["Yes, it was on the left"]
 }
 
-fn other(side: Side) -> Side {
-  if side == :left { :right } else { :left }
-}
-
-type Input = keys | buttons
-
-fn Input.press(self, tab: BrowserTab, side: Side) {
-  match self {
-    :keys => tab.press(side.name)
-    :buttons => tab.click(if side == :left { "Left" } else { "Right" })
-  }
-}
-
-// A sharp eye with a lead of 60 stands a watch, and the last side that it pressed is returned.
-// `slips` are the sparks each way, counting from 1, that get the wrong side first.
-fn answer_watch(edit player: Player, sea: Int, input: Input, slips: [Int]) -> Side {
-  var said = Side.left
-  for _ in 0..16 {
-    var is_slip = false
-    said = player.notes.decide(player.tab, sea, (heading, offset, done) => {
-      is_slip = slips.has(done + 1)
-      sixty.judge(heading, offset)
-    })
-
-    if is_slip {
-      input.press(player.tab, other(said))
-      wait(at_once)
-    }
-
-    input.press(player.tab, said)
-  }
-
-  said
-}
-
 // Each dot's direction, answer and place, and each strip's level.
 fn chart(tab: BrowserTab) -> List<(Text?, Text?)> {
   var marks = List<(Text?, Text?)>()
@@ -247,17 +209,11 @@ fn check_first_reading(tab: BrowserTab) {
 test "slips that are put right give the reading and chart of an eye that never slipped" {
   set_time_limit(600s)
   tab = open_page()
-  skip_to_watches(tab)
-  var player = Player { tab }
-  for sea in 0..3 {
-    tab.click("Take the watch")
-    _ = answer_watch(edit player, sea, :keys, [4])
-  }
-
+  _ = stand_first_round(tab, [sixty; 3], habits: Habits { slips: [4], puts_slips_right: true })
   check_first_reading(tab)
   mended = chart(tab)
   tab.click("Sail again")
-  _ = Player(tab, sixty)
+  _ = stand_first_round(tab, [sixty; 3])
   check_first_reading(tab)
   expect chart(tab) == mended and mended.count(mark => mark.1 is not none) == 3 * (2 + 16)
 }
@@ -265,11 +221,11 @@ test "slips that are put right give the reading and chart of an eye that never s
 test "slips can be put right in a further round" {
   set_time_limit(600s)
   tab = open_page()
-  var player = Player(tab, sixty)
+  var player = stand_first_round(tab, [sixty; 3])
   for button in [skip, offer] { tab.click(button) }
-  for sea in 0..3 {
-    tab.click("Take the watch")
-    _ = answer_watch(edit player, sea, :buttons, [4, 6])
+  habits = Habits { input: :buttons, slips: [4, 6], puts_slips_right: true }
+  for _ in 0..3 {
+    player.stand_watch(sixty, habits: habits)
     wait(1s)
   }
 
@@ -282,7 +238,7 @@ test "a watch is one-sided by its answers as they were changed" {
   set_time_limit(600s)
   (changes, next_screen) = each((3, "Stiff breeze"), (2, dropped))
   tab = open_page()
-  _ = Player(tab, sixty)
+  _ = stand_first_round(tab, [sixty; 3])
   for button in [skip, offer, "Take the watch"] { tab.click(button) }
   for answered in 0..16 {
     await_question(tab)
@@ -299,11 +255,11 @@ test "a watch is one-sided by its answers as they were changed" {
 test "the answer that ends a watch is final, even once the next watch has begun" {
   set_time_limit(600s)
   tab = open_page()
-  skip_to_watches(tab)
-  var player = Player { tab }
+  var player = Player(tab)
   tab.click("Take the watch")
   for sea in 0..3 {
-    key = other(answer_watch(edit player, sea, :keys, [])).name
+    player.answer(16, sixty)
+    key = opposite(player.last_said).name
     wait(at_once)
     tab.press(key)
     if sea < 2 {
@@ -339,13 +295,11 @@ fn check_briefing_fits(tab: BrowserTab, buttons: Int) {
 test "only the swell's briefing tells of putting a slip right, and it fits a small phone" {
   set_time_limit(600s)
   tab = open_page()
-  skip_to_watches(tab)
+  var player = Player(tab)
   check_briefing_fits(tab, 1)
-  var player = Player { tab }
   for sea in 0..3 {
     expect tab.is_visible(hint) == (sea == 0)
-    tab.click("Take the watch")
-    _ = answer_watch(edit player, sea, :keys, [])
+    player.stand_watch(sixty)
   }
 
   for button in [skip, offer] { tab.click(button) }

@@ -1,6 +1,5 @@
 import random
-import ./sailors { Eye, first_flash, stand_watch }
-import ./stage { Cue }
+import ./sailors { Eye, finish_watch, stand_watch }
 import ./swing { Sea }
 import ./wording
 
@@ -45,15 +44,7 @@ test "a lead that's beyond the widest offset is marked" {
 }
 
 fn guess_through(sea: Sea, edit rng: random.Rng) -> Watch {
-  var stood = Watch(sea)
-  while stood.reading() is none {
-    stood.record(
-      first_flash(Cue { sea, aims: stood.aims() }),
-      if rng.chance(0.5) { :left } else { :right },
-    )
-  }
-
-  stood
+  finish_watch(Watch(sea), (_, _) => if rng.chance(0.5) { :left } else { :right })
 }
 
 test "at most one guesser in ten is told that they have a lead" {
@@ -88,16 +79,11 @@ data Sailor { leads: [Int; 3], blur: F64, bias: Int = 0 }
 
 const voyage_count = 2000
 
-fn Sailor.stand_round(self, take watches: List<Watch>, edit rng: random.Rng) -> List<Watch> {
-  for edit stood in watches {
-    eye = Eye { lead: @leads[Int(stood.sea)], bias: @bias }
-    while stood.reading() is none {
-      flash = first_flash(Cue { sea: stood.sea, aims: stood.aims() })
-      stood.record(flash, eye.judge_blurred(flash, @blur, edit rng))
-    }
-  }
-
-  watches
+fn Sailor.stand_round(self, watches: [Watch], edit rng: random.Rng) -> List<Watch> {
+  watches.map(begun => {
+    eye = Eye { lead: @leads[Int(begun.sea)], bias: @bias }
+    finish_watch(begun, (flash, _) => eye.judge_blurred(flash, @blur, edit rng))
+  })
 }
 
 // The findings after each round that counts. The sailor stays out whenever it's offered, and stands

@@ -1,5 +1,4 @@
-import ./sailors { first_flash }
-import ./stage { Cue }
+import ./sailors { finish_watch }
 
 test "a spark that's left of a leftward mast is ahead of it" {
   answer = Answer { offset: -40, said: :left }
@@ -21,16 +20,14 @@ test "the mast and every dot are on the axis" (leads: List<i16>) {
 }
 
 test "a level that's beyond every spark is still on the axis" {
-  var stood = Watch(:breeze)
-  while stood.reading() is none {
-    flash = first_flash(Cue { sea: :breeze, aims: stood.aims() })
+  stood = finish_watch(Watch(:breeze), (flash, so_far) => {
     letter = match flash.heading() {
-      :leftward => "LRRRRRRR"[stood.leftward.size]
-      :rightward => "RLLLLLLL"[stood.rightward.size]
+      :leftward => "LRRRRRRR"[so_far.leftward.size]
+      :rightward => "RLLLLLLL"[so_far.rightward.size]
     }
 
-    stood.record(flash, if letter == 'L' { :left } else { :right })
-  }
+    if letter == 'L' { :left } else { :right }
+  })
 
   expect stood.reading()?.lead_mm() == 625 and dots(stood).all(it => it.lead_mm < 600)
   expect shared_axis([stood]).percent(625) <= 100.0

@@ -1,4 +1,4 @@
-// Made-up players, for other tests to use.
+// Made-up eyes, and watches that are stood without the page, for other tests to use.
 import random
 import ./estimate { Side }
 import ./stage { Cue, Flash, Stage }
@@ -33,9 +33,15 @@ pub fn first_flash(cue: Cue) -> Flash {
 pub fn stand_watch(sea: Sea, eye: Eye) -> Watch { eye.finish(Watch(sea)) }
 
 pub fn Eye.finish(self, take stood: Watch) -> Watch {
+  finish_watch(stood, (flash, _) => @judge(flash.heading(), flash.offset()))
+}
+
+// The judge is given each spark, and the watch so far.
+pub fn finish_watch(take stood: Watch, judge: fn(Flash, Watch) -> Side) -> Watch {
   while stood.reading() is none {
     flash = first_flash(Cue { sea: stood.sea, aims: stood.aims() })
-    stood.record(flash, @judge(flash.heading(), flash.offset()))
+    said = judge(flash, stood)
+    stood.record(flash, said)
   }
 
   stood

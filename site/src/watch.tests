@@ -1,4 +1,4 @@
-import ./sailors { Eye, first_flash, stand_watch }
+import ./sailors { Eye, finish_watch, first_flash, stand_watch }
 import ./stage { Cue }
 
 type Lead = Int where -40 <= it <= 90
@@ -41,14 +41,13 @@ test "a spark counts once, and only in its own sea" {
   expect stood.rightward == [Answer { offset: 0, said: :left }] and stood.leftward.is_empty()
 }
 
+fn say_left_first(begun: Watch, lefts: Int) -> Watch {
+  finish_watch(begun, (_, so_far) => if so_far.answered() < lefts { :left } else { :right })
+}
+
 test "a watch is one-sided just when a side has at least 14 of its 16 answers" {
   lefts = each(0..=16)
-  var stood = Watch(:swell)
-  for round in 0..16 {
-    flash = first_flash(Cue { sea: :swell, aims: stood.aims() })
-    stood.record(flash, if round < lefts { :left } else { :right })
-  }
-
+  stood = say_left_first(Watch(:swell), lefts)
   expect stood.is_one_sided() == (lefts is 0..=2 | 14..=16)
 }
 
@@ -65,12 +64,7 @@ test "a further round adds eight answers each way, and its searches go on from t
 
 test "a further round's watch is one-sided by its own 16 answers" {
   lefts = each(0..=16)
-  var stood = stand_watch(:swell, Eye { lead: 60 }).again()
-  for answered in 0..16 {
-    flash = first_flash(Cue { sea: :swell, aims: stood.aims() })
-    stood.record(flash, if answered < lefts { :left } else { :right })
-  }
-
+  stood = say_left_first(stand_watch(:swell, Eye { lead: 60 }).again(), lefts)
   expect stood.is_one_sided() == (lefts is 0..=2 | 14..=16)
 }
 

@@ -1,7 +1,7 @@
 // A gale that disagrees with the other watches, as a player sees it.
 import test_tabs { BrowserTab, css }
 import ./players {
-  Player, ahead_by, await_landfall, logged, offer, open_page, reading, sixty, skip,
+  Player, ahead_by, await_landfall, logged, mean_leads, offer, open_page, reading, sixty, skip,
   stand_first_round,
 }
 import ./sailors { Eye }
@@ -20,8 +20,6 @@ fn guess_in_gale(tab: BrowserTab) -> Player {
 
   player
 }
-
-fn mean_leads(tab: BrowserTab) -> List<Text> { tab.texts(css(".report td:nth-child(5)")) }
 
 fn check_storm_is_rough(tab: BrowserTab) {
   await_landfall(tab)
@@ -81,4 +79,37 @@ test "a gale that's just 30 ms from the voyage's lead agrees, and one that's 34 
   tab.click(skip)
   expect logged(tab) == [figure] and mean_leads(tab)[2] == gale_lead
   expect tab.screen().contains(disagreed) != agrees
+}
+
+test "with no clear lead, the gale's note comes between the explanation and the suggestion" {
+  set_time_limit(600s)
+  tab = open_page()
+  _ = stand_first_round(tab, [Eye { lead: 30 }, Eye { lead: 30 }, Eye { lead: -60 }])
+  expect tab.has_text(css(".story"), disagreed)
+  tab.click("Ride it out")
+  await_landfall(tab)
+  expect tab.texts(css(".frozen strong")).sorted()
+    == List<Text>.filled(3, "37 cm behind") + List<Text>.filled(3, "41 cm behind")
+  expect reading(tab) == ["No clear lead this time", "From 48 sparks"]
+  [explanation] = tab.texts(css(".report > p")) else panic("there should be one explanation")
+  expect explanation.starts_with("Your lead came to 2 ms, give or take 12 ms")
+  expect explanation.ends_with(
+    "so try holding them on the star. {disagreed} this reading is rough. "
+      + "You can also stay out for more sparks, which may bring out a small lead."
+  )
+}
+
+test "a gale that agreed can disagree after a further round" {
+  set_time_limit(600s)
+  tab = open_page()
+  var player = stand_first_round(tab, [sixty, sixty, Eye { lead: 100 }])
+  expect tab.has_text(css(".story"), "fitted to your eye")
+  tab.click(skip)
+  player.stay_out([sixty, sixty, Eye { lead: 130 }])
+  expect tab.has_text(css(".story"), disagreed)
+  tab.click(skip)
+  expect tab.has_text(css(".report > p"), "{disagreed} this reading is rough.")
+  expect reading(tab) == [ahead_by(83), "From 96 sparks", "Before this round: 71 ± 17 ms."]
+  expect tab.has_text(css(".report > p"), "give or take 11 ms")
+  expect mean_leads(tab) == ["62 ms", "62 ms", "126 ms"]
 }

@@ -1,8 +1,8 @@
 import random
 import test_tabs { BrowserTab, becomes_true, css, wait }
 import ./players {
-  Habits, Player, await_landfall, columns, is_lamp, is_spark, logged, middle, open_page, skip,
-  sparks_done, stand_first_round,
+  Habits, Player, ahead_by, await_landfall, columns, is_lamp, is_spark, last_voyage, logged, middle,
+  open_page, reading, sixty, skip, sparks_done, stand_first_round,
 }
 import ./sailors { Eye }
 
@@ -135,6 +135,24 @@ test "the report gives each watch's lead, with the liking for one side kept apar
   tab.reload()
   expect tab.browser_messages().is_empty()
   expect tab.is_visible("The last voyage in the log found a lead of 58 ms.")
+}
+
+test "a liking that's stronger than the lead puts a fitted storm's sparks on both sides of the mast" {
+  set_time_limit(300s)
+  tab = open_page()
+  _ = stand_first_round(tab, [Eye { lead: 20, bias: 50 }; 3])
+  expect tab.has_text(css(".story"), "fitted to your eye")
+  tab.click("Ride it out")
+  await_landfall(tab)
+  expect tab.texts(css("h1")) == ["Here is where the sparks really were"]
+  for (heading, caption) in [("leftward", "20 cm behind"), ("rightward", "57 cm ahead")] {
+    frames = tab.texts(css(".frozen", showing: "Sweeping {heading}"))
+    expect frames.size == 3 and frames.all(frame => frame.starts_with(caption))
+  }
+
+  expect reading(tab) == [ahead_by(26), "From 48 sparks"]
+  expect tab.has_text(css(".report > p"), "give or take 14 ms")
+  expect tab.has_text(css(".report"), "You leaned toward “left”, by 55 ms.")
 }
 
 test "someone who only ever says left is given no lead" {
@@ -305,4 +323,18 @@ test "a negative lead that may be more is said to be that or further behind" {
   expect tab.is_visible("Your eye runs 150 ms behind the world")
   tab.reload()
   expect tab.is_visible("The last voyage in the log found a lead of -150 ms or further behind.")
+}
+
+test "a saved log that has been cut short is taken as empty, and the next reading is saved" {
+  set_time_limit(300s)
+  tab = open_page()
+  tab.store(:local, "logbook", `{"entries":[{"at":`)
+  tab.reload()
+  expect last_voyage(tab).is_empty()
+  _ = stand_first_round(tab, [sixty; 3])
+  tab.click(skip)
+  expect reading(tab) == [ahead_by(56), "From 48 sparks"]
+  expect tab.has_text(css(".report > p"), "give or take 15 ms")
+  tab.reload()
+  expect last_voyage(tab) == ["The last voyage in the log found a lead of 56 ms."]
 }

@@ -194,6 +194,14 @@ pub fn figures(tab: BrowserTab) -> List<Int> {
     .filter_map(cell => cell.strip_suffix(" ms")?.to_int())
 }
 
+pub fn mean_leads(tab: BrowserTab) -> List<Text> { tab.texts(css(".report td:nth-child(5)")) }
+
+// What the first screen says of the log, if anything.
+pub fn last_voyage(tab: BrowserTab) -> List<Text> {
+  expect tab.is_visible("Come aboard")
+  tab.texts(css(".last-voyage"))
+}
+
 // The lead and margin of each entry that's saved.
 pub fn logged(tab: BrowserTab) -> List<(Int, Int)> {
   saved_entries(tab).map(entry => (entry.lead_ms, entry.margin_ms))

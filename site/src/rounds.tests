@@ -1,8 +1,8 @@
 // Staying out for further rounds, as a player sees it.
 import test_tabs { BrowserTab, css, wait }
 import ./players {
-  Habits, ahead_by, await_landfall, await_question, back, dropped, figures, logged, offer,
-  open_page, reading, saved_entries, sixty, skip, sparks_done, stand_first_round,
+  Habits, ahead_by, await_landfall, await_question, back, dropped, figures, last_voyage, logged,
+  offer, open_page, reading, saved_entries, sixty, skip, sparks_done, stand_first_round,
 }
 import ./sailors { Eye }
 
@@ -90,6 +90,42 @@ test "answers that were too mixed can be read after staying out from the warning
   tab.click(skip)
   expect reading(tab) == [ahead_by(56), "From 96 sparks", "Before this round: too mixed to read."]
   expect logged(tab) == [(56, 14)]
+}
+
+test "answers that are still too mixed after three rounds get no further offer, and no entry" {
+  set_time_limit(600s)
+  tab = open_page()
+  var player = stand_first_round(tab, [sixty; 3], habits: Habits { slips: [4] })
+  for _ in 0..2 {
+    expect tab.has_text(css(".story"), "too mixed to read")
+    player.stay_out([sixty; 3], habits: Habits { slips: [4, 6] })
+  }
+
+  expect tab.has_text(css(".story"), "too mixed to read")
+  expect tab.texts(css("button")) == ["Ride it out", skip]
+  tab.click(skip)
+  expect reading(tab)[1..] == ["From 144 sparks", "Before this round: too mixed to read."]
+  expect not tab.is_visible(offer) and not tab.screen().contains(suggestion)
+  tab.click("Sail again")
+  expect last_voyage(tab).is_empty()
+}
+
+test "a lead that may be more is said to be so after a further round, and before it" {
+  set_time_limit(600s)
+  eyes = [Eye { lead: 250 }; 3]
+  tab = open_page()
+  var player = stand_first_round(tab, eyes)
+  tab.click(skip)
+  player.stay_out(eyes)
+  tab.click(skip)
+  expect reading(tab)
+    == [ahead_by(157), "From 96 sparks", "Before this round: 150 ± 27 ms or more."]
+  for words in ["give or take 5 ms", "it may be more"] {
+    expect tab.has_text(css(".report > p"), words)
+  }
+
+  tab.click("Sail again")
+  expect last_voyage(tab) == ["The last voyage in the log found a lead of 157 ms or more."]
 }
 
 test "a round that makes the answers too mixed takes the voyage's entry out of the log" {
@@ -221,6 +257,37 @@ test "a one-sided round is dropped, and a double click on its last answer presse
   expect tab.is_visible("Round 2 · Watch 1 of 3")
   tab.click(back)
   expect last_screen(tab) == screen and not tab.is_visible(dropped)
+}
+
+test "a one-sided round brings back the frames of a storm with no gaps, if those were left" {
+  set_time_limit(600s)
+  tab = open_page()
+  var player = stand_first_round(tab, [sixty; 3])
+  for button in [skip, "Watch a storm with no gaps"] { tab.click(button) }
+  await_landfall(tab)
+  tab.click(offer)
+  player.stand_watch(Eye { bias: 1000 })
+  expect tab.texts(css(".landfall > :first-child")) == [dropped]
+  expect tab.texts(css(".frozen strong")) == List.filled(6, "Level with the mast")
+  expect tab.screen().contains("Nothing was fitted to you this time.")
+  expect reading(tab) == [ahead_by(56), "From 48 sparks"]
+  expect tab.has_text(css(".report > p"), "give or take 15 ms")
+}
+
+test "starting over in a further round keeps the voyage's entry, and nothing else of it" {
+  set_time_limit(600s)
+  tab = open_page()
+  var player = stand_first_round(tab, [sixty; 3])
+  for button in [skip, offer] { tab.click(button) }
+  player.stand_watch(sixty)
+  for button in ["Take the watch", "Pause", "Start over", "Abandon ship"] { tab.click(button) }
+  expect last_voyage(tab) == ["The last voyage in the log found a lead of 56 ms."]
+
+  // The player checks that no briefing of a first round has a round's number, or a way back.
+  _ = stand_first_round(tab, [Eye { lead: -40 }; 3])
+  tab.click(skip)
+  expect reading(tab) == ["Your eye runs 31 ms behind the world", "From 48 sparks"]
+  expect tab.texts(css(".history strong")) == ["-31 ± 11 ms", "56 ± 15 ms"]
 }
 
 // Lower down, the pips would be beside the masthead in some windows, and they're the lamp's color.

@@ -1,8 +1,9 @@
 import random
 import test_tabs { BrowserTab, becomes_true, css, wait }
+import ./film { columns, is_lamp, is_spark, middle }
 import ./players {
-  Habits, Player, ahead_by, await_landfall, columns, is_lamp, is_spark, last_voyage, logged, middle,
-  open_page, reading, sixty, skip, sparks_done, stand_first_round,
+  Habits, Player, ahead_by, await_landfall, last_voyage, logged, open_page, reading, sixty, skip,
+  sparks_done, stand_first_round,
 }
 import ./sailors { Eye }
 

@@ -1,6 +1,6 @@
 // The player that stands watches in the page tests, and what those tests read back.
 import json
-import test_tabs { BrowserTab, TestColor, becomes_true, css, open_tab, wait }
+import test_tabs { BrowserTab, becomes_true, css, open_tab, wait }
 import ./estimate { Answer, Side }
 import ./logbook { Entry, Logbook }
 import ./sailors { Eye }
@@ -210,24 +210,4 @@ pub fn logged(tab: BrowserTab) -> List<(Int, Int)> {
 pub fn saved_entries(tab: BrowserTab) -> List<Entry> {
   saved = tab.stored(:local, "logbook") else return []
   json.decode<Logbook>(saved).entries
-}
-
-pub fn is_spark(color: TestColor) -> Bool { color.b > 200 and color.b > color.r + 25 }
-pub fn is_lamp(color: TestColor) -> Bool { color.r > 200 and color.r > color.b + 80 }
-
-// The columns, in one row of a canvas, whose pixels have some color.
-pub fn columns(
-  tab: BrowserTab,
-  canvas: Str,
-  y: F64,
-  from: Int,
-  to: Int,
-  has_color: fn(TestColor) -> Bool,
-) -> List<Int> {
-  List.filled_by(to - from, i => from + i).filter(x => has_color(tab.color_at(canvas, F64(x), y)))
-}
-
-pub fn middle(found: [Int]) -> F64 {
-  expect not found.is_empty()
-  F64(found.sum()) / F64(found.size)
 }

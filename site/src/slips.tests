@@ -4,21 +4,22 @@ import ./film { Film }
 import ./players {
   Habits, Input, Player, ahead_by, at_once, await_question, begin_first_watch, dropped, figures,
   logged, offer, open_page, opposite, question, reading, sixty, skip, sparks_done,
-  stand_first_round,
+  stand_first_round, sweep,
 }
+import ./swing { Heading }
 
 with test_tabs
 
 fn lit(tab: BrowserTab) -> List<Text> { tab.texts(css(".said")) }
 
 // A voyage at its first counted question, and the way that its spark's sweep was going.
-type Scene { film: Film, sweep: Text }
+type Scene { film: Film, heading: Heading }
 
-fn Scene.new(tab: BrowserTab) -> Scene {
-  var film = Film(tab, Clock.now())
-  begin_first_watch(tab)
-  film.roll_until(_ => tab.is_visible(question))
-  Scene { film, sweep: tab.name_of(css("#seascape")) }
+fn Scene.new() -> Scene {
+  var film = Film()
+  begin_first_watch(film.tab)
+  film.roll_to_question()
+  Scene { film, heading: sweep(film.tab) }
 }
 
 // There's one answer, and the next spark in its direction is painted so far to the right of the
@@ -27,13 +28,12 @@ fn Scene.check_next_spark(edit self, offset_ms: F64) {
   tab = @film.tab
   for _ in 0..10 {
     @film.roll_to_spark()
-    if tab.name_of(css("#seascape")) == @sweep {
-      gap = @film.sightings[@film.sightings.size - 1].gap
-      expect gap.is_near(0.3 * offset_ms, 3.0) and sparks_done(tab) == 1
+    if sweep(tab) == @heading {
+      expect @film.latest().gap.is_near(0.3 * offset_ms, 3.0) and sparks_done(tab) == 1
       return
     }
 
-    @film.roll_until(_ => tab.is_visible(question))
+    @film.roll_to_question()
     tab.press("down")
   }
 
@@ -47,8 +47,8 @@ test "the side that was tapped last is lit, counts once, and places the next spa
     (["Left", "Right", "Left"], 58.0),
     (["Left", "Left"], 58.0),
   )
-  tab = open_page()
-  var scene = Scene(tab)
+  var scene = Scene()
+  tab = scene.film.tab
   for index, side in sides {
     if index > 0 { wait(at_once) }
     tab.tap(side)
@@ -75,8 +75,8 @@ test "a change is lit for as long as an answer, and the side that stands isn't l
 
 test "an answer can be changed 400 ms after it was given" {
   set_time_limit(300s)
-  tab = open_page()
-  var scene = Scene(tab)
+  var scene = Scene()
+  tab = scene.film.tab
   tab.press("left")
   scene.film.roll_for(400)
   tab.press("right")
@@ -89,8 +89,8 @@ fn are_sides_dim(tab: BrowserTab) -> Bool { tab.count(css(".side[aria-disabled='
 
 test "a press between the next spark and its question does nothing" {
   set_time_limit(300s)
-  tab = open_page()
-  var scene = Scene(tab)
+  var scene = Scene()
+  tab = scene.film.tab
   tab.press("left")
   expect are_sides_dim(tab)
   scene.film.roll_to_spark()
@@ -105,8 +105,8 @@ test "a press between the next spark and its question does nothing" {
 
 test "a press for a spark that was stuttered does nothing" {
   set_time_limit(300s)
-  tab = open_page()
-  var scene = Scene(tab)
+  var scene = Scene()
+  tab = scene.film.tab
   tab.press("left")
   scene.film.roll_to_spark()
   scene.film.stall()
@@ -119,8 +119,8 @@ test "a press for a spark that was stuttered does nothing" {
 
 test "a pause makes an answer final" {
   set_time_limit(300s)
-  tab = open_page()
-  var scene = Scene(tab)
+  var scene = Scene()
+  tab = scene.film.tab
   tab.press("left")
   for key in ["escape", "right", "escape", "right"] {
     wait(at_once)
@@ -133,8 +133,8 @@ test "a pause makes an answer final" {
 
 test "hiding the tab makes an answer final" {
   set_time_limit(300s)
-  tab = open_page()
-  var scene = Scene(tab)
+  var scene = Scene()
+  tab = scene.film.tab
   tab.press("left")
   tab.hide()
   tab.show()
@@ -145,10 +145,10 @@ test "hiding the tab makes an answer final" {
 
 test "an answer stays final if the next spark is missed" {
   set_time_limit(300s)
-  tab = open_page()
-  var scene = Scene(tab)
+  var scene = Scene()
+  tab = scene.film.tab
   tab.press("left")
-  scene.film.roll_until(_ => tab.is_visible(question))
+  scene.film.roll_to_question()
   tab.click("Missed it")
   wait(at_once)
   tab.press("right")

@@ -12,9 +12,8 @@ import ./voyage { Voyage }
 pub var trip = Voyage()
 pub live log = storage.slot("logbook", Logbook {})
 
-// Other tabs write to the log too, so this voyage's entry isn't always the newest. It gets its id
-// when its first round is over.
-var trip_id: Uuid? = none
+// Other tabs write to the log too, so this voyage's entry isn't always the newest.
+var trip_id = new_id()
 
 // The answer that has just been given or changed, which stays lit for a moment.
 pub var just_said: Side? = none
@@ -31,8 +30,10 @@ pub fn go_back() { @trip.go_back() }
 
 pub fn start_over() {
   @trip = Voyage()
-  @trip_id = none
+  @trip_id = new_id()
 }
+
+fn new_id() -> Uuid { uuid.v4(Random.bytes(16)) }
 
 pub fn answer(said: Side) {
   if @trip.is_asking() {
@@ -47,9 +48,7 @@ pub fn answer(said: Side) {
 
 fn write_log() {
   found = findings.of(@trip.counted) else panic("the log is written after the watches")
-  id = @trip_id else uuid.v4(Random.bytes(16))
-  @trip_id = id
-  now = Clock.now()
+  (id, now) = (@trip_id, Clock.now())
   @log.change(book => book.record(id, found, now))
 }
 

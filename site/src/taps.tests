@@ -1,3 +1,4 @@
+// Double taps and double clicks on an answer, as a player makes them.
 import test_tabs { BrowserTab, css, wait }
 import ./players { await_question, open_page }
 

@@ -64,9 +64,10 @@ button.primary:hover { background: #ffd697; }
   display: grid;
   grid-auto-rows: max-content;  /* A card that's too tall scrolls, and doesn't crop its frozen frame. */
   align-content: safe center;
-  gap: 1.1rem;
+  gap: var(--close-gap, 1.1rem);
   width: min(37rem, 52vw);
-  padding: 1.5rem 4vw 1.5rem 6vw;
+  padding-block: var(--close-padding, 1.5rem);
+  padding-inline: 6vw 4vw;
   overflow-y: auto;
   background: linear-gradient(to right, rgb(4 8 20 / 0.8), rgb(4 8 20 / 0.55) 60%, transparent);
   animation: appear 0.6s both;
@@ -82,7 +83,8 @@ button.primary:hover { background: #ffd697; }
 .story .frozen { width: min(100%, 26rem, 58vh); }
 .story ol { display: grid; gap: 0.5em; margin: 0; padding-left: 1.4em; }
 .story li::marker { color: var(--lamp); }
-.story > p, .story li { font-size: clamp(0.95rem, 2.4vh, 1.12rem); line-height: 1.55; }
+.story > p, .story li { font-size: clamp(0.95rem, 2.4vh, 1.12rem); line-height: var(--close-lines, 1.55); }
+.story > p { margin-bottom: var(--close-margin, 0.85em); }
 .story footer { display: flex; flex-wrap: wrap; align-items: center; gap: 0.75rem; }
 
 @media (max-aspect-ratio: 1/1) {
@@ -90,8 +92,9 @@ button.primary:hover { background: #ffd697; }
     inset: auto 0 0;
     width: auto;
     max-height: 100%;
-    gap: 0.8rem;
-    padding: 4rem max(1.4rem, 50vw - 17rem) max(1.6rem, 4vh);
+    gap: var(--close-gap, 0.8rem);
+    padding-block: var(--close-padding, 4rem max(1.6rem, 4vh));
+    padding-inline: max(1.4rem, 50vw - 17rem);
     background: linear-gradient(transparent, rgb(4 8 20 / 0.86) 4.5rem);
   }
 
@@ -99,19 +102,22 @@ button.primary:hover { background: #ffd697; }
   .story > p, .story li { font-size: 1rem; }
 }
 
-/* On a short screen a card closes up, to keep all of itself in view. If the screen is upright, only
-   the swell's briefing does, as it's the longest. */
+/* On a short screen a card closes up, to keep all of itself in view. */
 
 @media (max-height: 34rem) {
-  .story:has(.slips) { gap: 0.5rem; padding-block: 0.75rem; }
-  .story:has(.slips) > p { margin: 0; line-height: 1.35; }
-}
+  .story { --close-gap: 0.5rem; --close-padding: 0.75rem; --close-margin: 0; --close-lines: 1.35; }
 
-@media (max-height: 34rem) and (orientation: landscape) {
-  .story { gap: 0.5rem; width: min(37rem, max(52vw, 24rem)); padding: 0.75rem 1rem 0.75rem 1.4rem; }
-  .story > p, .story li { margin: 0; line-height: 1.35; }
-  .story .frozen { display: grid; grid-template-columns: minmax(0, 1fr) 8.5rem; width: min(100%, 8.5rem + 72vh); }
-  .story .frozen figcaption { align-content: center; }
+  /* If the screen is upright, only a long card does. */
+  @media (orientation: portrait) {
+    .story:not(.long) { --close-gap: initial; --close-padding: initial; --close-margin: initial; --close-lines: initial; }
+  }
+
+  @media (orientation: landscape) {
+    .story { width: min(37rem, max(52vw, 24rem)); padding-inline: 1.4rem 1rem; }
+    .story li { margin: 0; }
+    .story .frozen { display: grid; grid-template-columns: minmax(0, 1fr) 8.5rem; width: min(100%, 8.5rem + 72vh); }
+    .story .frozen figcaption { align-content: center; }
+  }
 }
 
 @keyframes appear { from { opacity: 0; } }

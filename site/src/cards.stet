@@ -9,8 +9,9 @@ import ./taps
 import ./watch { sparks_each_way }
 import ./wording
 
-view Card(kicker: Str, title: Str, children: view()) {
-  <section class="story">
+// A long card closes up in short windows where the others still have room.
+view Card(kicker: Str, title: Str, is_long: Bool = false, children: view()) {
+  <section class="story" class.long={is_long}>
     <hgroup>
       <p class="kicker">{kicker}</p>
       <h1>{title}</h1>
@@ -83,12 +84,17 @@ table advice(sea: Sea) -> Str {
 
 pub view Briefing(sea: Sea) {
   live round = if game.trip.further_round() is some(number) { "Round {number} · " } else { "" }
+  live has_hint = sea == :swell
 
-  <Card kicker="{@round}Watch {Int(sea) + 1} of {Sea.all.size}" title={sea.title}>
+  <Card
+    kicker="{@round}Watch {Int(sea) + 1} of {Sea.all.size}"
+    title={sea.title}
+    is_long={@has_hint}
+  >
     <p>{advice(sea)}</p>
     <p>"Many will be too close to call. That means it’s working, so give your best guess."</p>
-    if sea == :swell {
-      <p class="slips">"If you press the wrong side, press the other one straight away."</p>
+    if @has_hint {
+      <p>"If you press the wrong side, press the other one straight away."</p>
     }
     <footer>
       <Proceed>"Take the watch"</Proceed>

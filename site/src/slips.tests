@@ -272,36 +272,3 @@ test "the answer that ends a watch is final, even once the next watch has begun"
 
   check_first_reading(tab)
 }
-
-const hint = "If you press the wrong side, press the other one straight away."
-
-// Small phones, upright and on their sides, with and without a browser's bars.
-fn check_briefing_fits(tab: BrowserTab, buttons: Int) {
-  for (wide, high) in [
-    (320, 568), (320, 460), (360, 640), (568, 320), (640, 360), (667, 375), (740, 360),
-  ] {
-    tab.resize(wide, high)
-    wait(1s)
-    expect tab.is_visible(hint) and tab.count(css(".story button")) == buttons
-    for box in tab.bounding_boxes(css(".story :is(hgroup, button)")) {
-      expect box.x >= 0.0 and box.x + box.width <= F64(wide)
-      expect box.y >= 0.0 and box.y + box.height <= F64(high)
-    }
-  }
-
-  tab.resize(400, 520)
-}
-
-test "only the swell's briefing tells of putting a slip right, and it fits a small phone" {
-  set_time_limit(600s)
-  tab = open_page()
-  var player = Player(tab)
-  check_briefing_fits(tab, 1)
-  for sea in 0..3 {
-    expect tab.is_visible(hint) == (sea == 0)
-    player.stand_watch(sixty)
-  }
-
-  for button in [skip, offer] { tab.click(button) }
-  check_briefing_fits(tab, 2)
-}

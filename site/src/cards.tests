@@ -1,9 +1,20 @@
-// What there is to read, on a phone that's held sideways.
+// What there is to read before and between the watches, and how it fits a small window.
 import test_tabs { BoundingBox, BrowserTab, css, wait }
 import ./players { Habits, Player, await_question, offer, open_page, sixty, skip }
 import ./sailors { Eye }
 
 with test_tabs
+
+// Small phones, upright and on their sides, with and without a browser's bars. Then both sides of
+// the height at which cards close up, and larger windows.
+const windows = [
+  (320, 568), (360, 640), (568, 320), (568, 360), (568, 430), (640, 360), (667, 331), (667, 375),
+  (740, 360), (844, 320), (844, 390), (932, 430), (568, 545), (932, 544), (932, 545), (1280, 320),
+  (1280, 720),
+]
+
+// A coarser canvas is quicker to paint.
+fn resize(tab: BrowserTab, wide: Int, high: Int) { tab.resize(wide, high, pixel_ratio: 0.25) }
 
 fn is_inside(inner: BoundingBox, outer: BoundingBox) -> Bool {
   outer.x <= inner.x
@@ -24,12 +35,24 @@ fn check_frame_is_whole(tab: BrowserTab) {
   for box in tab.bounding_boxes(css(".frozen *")) { expect is_inside(box, frame) }
 }
 
-const phones = [(568, 320), (667, 331), (844, 390)]
+fn check_card_in_every_window(tab: BrowserTab) {
+  for (wide, high) in windows { check_card_in(tab, wide, high) }
+}
+
+// No word or button is left out to make the card fit.
+fn check_card_in(tab: BrowserTab, wide: Int, high: Int) {
+  shown = tab.texts(css(".story *"))
+  resize(tab, wide, high)
+  expect tab.texts(css(".story *")) == shown
+  check_card_is_whole(tab, wide, high)
+  resize(tab, 400, 520)
+}
 
 test "the instructions open with their heading, orders and buttons in view" {
-  (wide, high) = phones[each(0..phones.size)]
+  set_time_limit(120s)
+  (wide, high) = windows[each(0..windows.size)]
   tab = open_page()
-  tab.resize(wide, high)
+  resize(tab, wide, high)
   tab.click("Come aboard")
   wait(1s)
   expect tab.is_visible("Watch the star") and tab.count(css(".story li")) == 3
@@ -39,9 +62,9 @@ test "the instructions open with their heading, orders and buttons in view" {
 
 test "a lesson opens with its heading, picture, caption and buttons in view" {
   set_time_limit(120s)
-  (wide, high) = phones[each(0..phones.size)]
+  (wide, high) = windows[each(0..windows.size)]
   tab = open_page()
-  tab.resize(wide, high)
+  resize(tab, wide, high)
   for button in ["Come aboard", "Try a few"] { tab.click(button) }
   await_question(tab)
   tab.press("left")
@@ -63,29 +86,14 @@ test "a lesson that's too tall for its window scrolls, and doesn't crop its froz
   await_question(tab)
   tab.press("left")
   for (wide, high) in [(568, 200), (280, 320)] {
-    tab.resize(wide, high)
+    resize(tab, wide, high)
     check_frame_is_whole(tab)
   }
 }
 
-// These are phones, both sides of the height at which cards close up, and larger windows.
-const windows = [
-  (568, 320), (568, 360), (568, 430), (568, 545), (667, 331), (740, 360), (844, 320), (844, 390),
-  (932, 430), (932, 544), (932, 545), (1280, 320), (1280, 720),
-]
-
-fn check_card_in_every_window(tab: BrowserTab) {
-  for (wide, high) in windows {
-    tab.resize(wide, high, pixel_ratio: 0.25)  // A coarser canvas is quicker to paint.
-    check_card_is_whole(tab, wide, high)
-  }
-
-  tab.resize(400, 520, pixel_ratio: 0.25)
-}
-
 // The first screen has its longest line from the log, and the warnings are those with the most
 // words and the most buttons.
-test "every card of a voyage is whole in sideways windows down to 568 by 320" {
+test "every card of a voyage is whole in windows down to 568 by 320, and 320 by 568" {
   set_time_limit(600s)
   tab = open_page()
   log =
@@ -121,4 +129,26 @@ test "every card of a voyage is whole in sideways windows down to 568 by 320" {
 
   expect tab.has_text(css(".story"), "too mixed") and tab.is_visible(offer)
   check_card_in_every_window(tab)
+}
+
+const hint = "If you press the wrong side, press the other one straight away."
+
+// It's the only card that has to fit this window. The test above tries it in the others.
+fn check_swell_briefing(tab: BrowserTab, buttons: Int) {
+  expect tab.is_visible(hint) and tab.count(css(".story button")) == buttons
+  check_card_in(tab, 320, 460)
+}
+
+test "only the swell's briefing tells of putting a slip right, and it still fits 320 by 460" {
+  set_time_limit(600s)
+  tab = open_page()
+  var player = Player(tab)
+  check_swell_briefing(tab, 1)
+  for sea in 0..3 {
+    expect tab.is_visible(hint) == (sea == 0)
+    player.stand_watch(sixty)
+  }
+
+  for button in [skip, offer] { tab.click(button) }
+  check_swell_briefing(tab, 2)
 }

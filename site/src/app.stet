@@ -52,8 +52,8 @@ view Page() {
     match game.trip.phase {
       :welcome => <cards.Welcome/>
       :instructions => <cards.Instructions/>
-      :practice(round) => {
-        <deck.TopBar title="Practice" done={round} total={practice.rounds.size}/>
+      :practice(index) => {
+        <deck.TopBar title="Practice" done={index} total={practice.sparks.size}/>
         <deck.Question/>
       }
       :lesson(taught) => <cards.Feedback taught={taught}/>

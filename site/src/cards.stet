@@ -51,11 +51,11 @@ pub view Instructions() {
 }
 
 pub view Feedback(taught: Lesson) {
-  live is_last = taught.next_round() is none
+  live is_last = taught.next_spark() is none
   live verdict = if taught.said == taught.truth() { "Yes" } else { "No" }
 
   <Card
-    kicker="Practice {taught.round + 1} of {practice.rounds.size}"
+    kicker="Practice {taught.index + 1} of {practice.sparks.size}"
     title="{@verdict}, it was on the {taught.truth().name}"
   >
     <FrozenFrame flash={taught.flash} weather={0.0}/>

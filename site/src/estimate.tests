@@ -3,9 +3,9 @@ import random
 // Eight answers from a sharp eye, to which a spark looks level at `truth`.
 fn answers_for(truth: Int, slip_at: Int? = none) -> List<Answer> {
   var answers = List<Answer>()
-  for round in 0..8 {
+  for index in 0..8 {
     offset = next_offset(answers)
-    says_right = (offset > truth) != (slip_at == round)
+    says_right = (offset > truth) != (slip_at == index)
     answers.push(Answer { offset, said: if says_right { :right } else { :left } })
   }
 

@@ -9,10 +9,10 @@ pub data Findings {
   sparks: Int = sparks_in_round,
   is_at_limit: Bool = false,
   has_one_sided_watch: Bool = false,
-  has_stray_gale: Bool = false,
+  gale_lead_ms: Int? = none,
 }
 
-pub type Verdict = ahead | behind | level | one_sided | mixed
+pub type Verdict = ahead | behind | no_clear_lead | one_sided | mixed
 
 // A level this close to the widest offset may really be beyond it.
 const near_limit = 145
@@ -71,20 +71,21 @@ pub fn of(watches: [Watch]) -> Findings? {
     whole.verdict() == :one_sided
   }
 
+  prove every stood in watches {
+    if got_one_answer(stood) { stood.is_one_sided() }
+  }
+
   found = readings(watches)
   if found.is_empty() { return none }
   series = watches.flat_map(stood => [stood.leftward, stood.rightward])
-  lead_ms = found.sum(reading => reading.lead_ms()) / found.size
   Findings {
-    lead_ms,
+    lead_ms: found.sum(reading => reading.lead_ms()) / found.size,
     margin_ms: cautious(estimate.margin(series, errors: standard_errors(watches[0].round))),
     bias_ms: found.sum(reading => reading.bias_ms()) / found.size,
     sparks: watches.sum(stood => stood.leftward.size + stood.rightward.size),
     is_at_limit: found.any(it => max(it.leftward.abs(), it.rightward.abs()) >= near_limit),
     has_one_sided_watch: watches.any(stood => stood.is_one_sided()),
-    has_stray_gale: found.any(
-      it => it.sea == :gale and (it.lead_ms() - lead_ms).abs() > widest_disagreement
-    ),
+    gale_lead_ms: found.first_where(it => it.sea == :gale)?.lead_ms(),
   }
 }
 
@@ -92,7 +93,7 @@ pub fn Findings.verdict(self) -> Verdict {
   // Nobody is told that their eye runs ahead or behind unless the lead is beyond its margin.
   claim if result == :ahead { @lead_ms > @margin_ms }
   claim if result == :behind { @lead_ms < -@margin_ms }
-  claim if result == :level { @lead_ms.abs() <= @margin_ms }
+  claim if result == :no_clear_lead { @lead_ms.abs() <= @margin_ms }
 
   // Answers go unread just when they're very lopsided or very unsure.
   claim (result is :one_sided | :mixed)
@@ -100,7 +101,13 @@ pub fn Findings.verdict(self) -> Verdict {
 
   if @has_one_sided_watch or @bias_ms.abs() >= 100 { return :one_sided }
   if @margin_ms > widest_margin { return :mixed }
-  if @lead_ms > @margin_ms { :ahead } else if @lead_ms < -@margin_ms { :behind } else { :level }
+  if @lead_ms > @margin_ms {
+    :ahead
+  } else if @lead_ms < -@margin_ms {
+    :behind
+  } else {
+    :no_clear_lead
+  }
 }
 
 // The warning that a lead may be more only comes with a headline that has a figure.
@@ -108,5 +115,7 @@ pub fn Findings.may_be_more(self) -> Bool { @is_at_limit and @verdict() is :ahea
 
 // Answers that went unread have no lead for the gale to disagree with.
 pub fn Findings.gale_disagreed(self) -> Bool {
-  @has_stray_gale and @verdict() is :ahead | :behind | :level
+  gale_lead_ms = @gale_lead_ms else return false
+  @verdict() is :ahead | :behind | :no_clear_lead
+    and (gale_lead_ms - @lead_ms).abs() > widest_disagreement
 }

@@ -13,7 +13,7 @@ expect [30, 31, 40, 41].map(cautious) == [30, 40, 40, 41]
 test "each kind of eye gets its verdict" {
   expect findings_for(Eye { lead: 60 }).verdict() == :ahead
   expect findings_for(Eye { lead: -40 }).verdict() == :behind
-  expect findings_for(Eye { bias: 50 }).verdict() == :level
+  expect findings_for(Eye { bias: 50 }).verdict() == :no_clear_lead
   expect findings_for(Eye { bias: 1000 }).verdict() == :one_sided
   expect findings_for(Eye { bias: -1000 }).verdict() == :one_sided
 }

@@ -68,9 +68,9 @@ view Choices(own_storm_label: Str) {
     <taps.Button class="primary" on.press={Window.scroll_to("reading")}>
       "See your reading"
     </taps.Button>
-    if @own_storm != :level {
+    if @own_storm != :no_gaps {
       <taps.Button on.press={game.raise_storm(@own_storm)}>{own_storm_label}</taps.Button>
     }
-    <taps.Button on.press={game.raise_storm(:level)}>"Watch a storm with no gaps"</taps.Button>
+    <taps.Button on.press={game.raise_storm(:no_gaps)}>"Watch a storm with no gaps"</taps.Button>
   </footer>
 }

@@ -14,9 +14,9 @@ test "practice says which side each spark was on, and doesn't count" {
     ("Right", "Yes, it was on the right", "45 cm behind", "Next spark"),
     ("Left", "No, it was on the right", "48 cm ahead", "Finish practice"),
   ]
-  for round, (said, verdict, gap, button) in lessons {
+  for index, (said, verdict, gap, button) in lessons {
     await_question(tab)
-    expect sparks_done(tab) == round
+    expect sparks_done(tab) == index
     tab.click(said)
     expect tab.texts(css("h1")) == [verdict] and tab.texts(css(".frozen strong")) == [gap]
     expect tab.is_focused(button)

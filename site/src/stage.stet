@@ -36,7 +36,8 @@ pub type Frame {
 
 pub fn Frame.masthead(self) -> Int { @swing.masthead() }
 
-// A frame that has a spark, with the truth about it: how far it was to the right of the masthead.
+// A frame that has a spark, with the truth about it: how many millimeters it was to the right of
+// the masthead.
 pub type Flash { pub readonly frame: Frame, pub readonly gap: Int }
   claim @frame.spark == some(@frame.masthead() + @gap)
 
@@ -57,8 +58,8 @@ pub fn Flash.offset(self) -> Int {
   @gap / @sea().speed
 }
 
-// How many millimeters the spark was in front of the masthead, which is negative if it was behind.
-pub fn Flash.lead(self) -> Int { @gap * @heading().sign }
+// How far the spark was in front of the masthead, which is negative if it was behind.
+pub fn Flash.lead_mm(self) -> Int { @gap * @heading().sign }
 
 // Whether a spark is in the cue's sea, at the offset that the cue has for its direction.
 pub fn Cue.asks_for(self, flash: Flash) -> Bool {

@@ -16,12 +16,12 @@ test "a spark is measured from the mast in its own frame, not from where the mas
   (now, flash) = flashes(Cue { sea: :swell, aims: Aims { rightward: 50 } }, 32)[0]
   expect now == 3968
   expect flash.frame.masthead() == -96 and flash.frame.spark == 54
-  expect flash.gap == 150 and flash.offset() == 50 and flash.lead() == 150
+  expect flash.gap == 150 and flash.offset() == 50 and flash.lead_mm() == 150
 }
 
 test "a spark to the right of a leftward mast is behind it" {
   (_, flash) = flashes(Cue { sea: :gale, aims: Aims { leftward: 20 } }, 16)[0]
-  expect flash.heading() == :leftward and flash.gap == 140 and flash.lead() == -140
+  expect flash.heading() == :leftward and flash.gap == 140 and flash.lead_mm() == -140
 }
 
 test "sparks keep coming, well apart and at the mark" (

@@ -5,10 +5,9 @@ import ./watch { Reading, is_due }
 
 pub const storm_sparks_each_way = 3
 
-// A fitted storm uses the offsets that looked level. So does a disputed one, whose gale disagreed
-// with the other watches, and a rough one, whose answers were too mixed to trust. A level one has
-// none.
-pub type Kind = fitted | disputed | rough | level
+// A fitted storm uses the offsets that looked level in the gale. So do the next two kinds, but as a
+// rough guess, and each is named for the reason.
+pub type Kind = fitted | gale_disagreed | answers_mixed | no_gaps
 
 pub type Storm {
   pub readonly kind: Kind,
@@ -17,13 +16,14 @@ pub type Storm {
 }
   claim count_heading(@flashes, :leftward) <= 3 and count_heading(@flashes, :rightward) <= 3
   claim @flashes.size == count_heading(@flashes, :leftward) + count_heading(@flashes, :rightward)
-  claim every flash in @flashes { is_fitted(flash, @kind, @reading) }
+  claim every flash in @flashes { has_right_gap(flash, @kind, @reading) }
 
-// In a kept frame, the spark is as far from the mast as looked level in that sea and direction.
-spec fn is_fitted(flash: Flash, kind: Kind, reading: Reading) -> Bool {
+// In a kept frame, the spark is as far from the mast as looked level in that sea and direction,
+// unless the storm has no gaps.
+spec fn has_right_gap(flash: Flash, kind: Kind, reading: Reading) -> Bool {
   swing = flash.frame.swing
   offset = if swing.heading == :leftward { reading.leftward } else { reading.rightward }
-  gap = if kind == :level { 0 } else { offset * reading.sea.speed }
+  gap = if kind == :no_gaps { 0 } else { offset * reading.sea.speed }
   swing.sea == reading.sea and flash.frame.spark == some(swing.masthead() + gap)
 }
 
@@ -40,16 +40,21 @@ fn Storm.wants(self, heading: Heading) -> Bool {
 
 pub fn Storm.aims(self) -> Aims {
   claim if result.leftward is some(offset) {
-    offset == (if @kind == :level { 0 } else { @reading.leftward })
+    offset == (if @kind == :no_gaps { 0 } else { @reading.leftward })
   }
 
   claim if result.rightward is some(offset) {
-    offset == (if @kind == :level { 0 } else { @reading.rightward })
+    offset == (if @kind == :no_gaps { 0 } else { @reading.rightward })
   }
 
   claim (result.leftward is none and result.rightward is none) == @is_over()
 
-  used = if @kind == :level { Reading { ..@reading, leftward: 0, rightward: 0 } } else { @reading }
+  used = if @kind == :no_gaps {
+    Reading { ..@reading, leftward: 0, rightward: 0 }
+  } else {
+    @reading
+  }
+
   Aims {
     leftward: if @wants(:leftward) { used.leftward } else { none },
     rightward: if @wants(:rightward) { used.rightward } else { none },

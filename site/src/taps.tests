@@ -69,7 +69,7 @@ test "nothing on a lesson, a briefing or the warning can be pressed within 400 m
   tab = open_page()
   tab.resize(wide, high)
   for button in ["Come aboard", "Try a few"] { tab.click(button) }
-  for round in 1..=4 { pointer.fumble(tab, "Right", "Practice {round} of 4") }
+  for number in 1..=4 { pointer.fumble(tab, "Right", "Practice {number} of 4") }
   wait(1s)
   tab.click("Take the watch")
   for kicker in ["Watch 2 of 3", "Watch 3 of 3", "No more questions"] {

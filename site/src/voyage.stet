@@ -2,7 +2,7 @@
 import ./estimate { Answer, Side }
 import ./findings
 import ./lookout { Lookout, rest_ms, settle_ms }
-import ./practice { Lesson, Round }
+import ./practice { Lesson, SparkIndex }
 import ./stage { Aims, Cue, Flash, Frame }
 import ./storm { Kind, Storm }
 import ./swing { Heading, Sea, longest_step_ms }
@@ -11,7 +11,7 @@ import ./watch { RoundNumber, Watch }
 pub type Phase =
   | welcome
   | instructions
-  | practice(Round)
+  | practice(SparkIndex)
   | lesson(Lesson)
   | briefing(Sea)
   | watch(Watch)
@@ -138,11 +138,12 @@ spec fn is_from_gale(raging: Storm, counted: [Watch]) -> Bool {
 // any other that has gaps gives the true reason why not. One-sided answers give it no gaps.
 spec fn is_earned(kind: Kind, counted: [Watch]) -> Bool {
   findings.of(counted) is some(found) and match kind {
-    :fitted => found.verdict() is :ahead | :behind | :level and gale_agrees(counted, found.lead_ms)
-    :disputed =>
-      found.verdict() is :ahead | :behind | :level and not gale_agrees(counted, found.lead_ms)
-    :rough => found.verdict() == :mixed
-    :level => true
+    :fitted =>
+      found.verdict() is :ahead | :behind | :no_clear_lead and gale_agrees(counted, found.lead_ms)
+    :gale_disagreed => found.verdict() is :ahead | :behind | :no_clear_lead
+      and not gale_agrees(counted, found.lead_ms)
+    :answers_mixed => found.verdict() == :mixed
+    :no_gaps => true
   }
 }
 
@@ -287,7 +288,7 @@ pub fn Voyage.see(edit self, frame: Frame) {
 
 fn Voyage.aims(self) -> Aims {
   match @phase {
-    :practice(round) => practice.rounds[round]
+    :practice(index) => practice.sparks[index]
     :watch(stood) => stood.aims()
     :storm(raging) => raging.aims()
     else => Aims {}
@@ -305,7 +306,7 @@ pub fn Voyage.proceed(edit self) {
     :welcome => @enter(:instructions)
     :instructions => @enter(:practice(0))
     :lesson(taught) =>
-      @enter(if taught.next_round() is some(round) { :practice(round) } else { :briefing(:swell) })
+      @enter(if taught.next_spark() is some(index) { :practice(index) } else { :briefing(:swell) })
     :briefing(sea) => @enter(:watch(@counted.get(Int(sea))?.again() else Watch(sea)))
     :storm_warning => @raise_storm(@own_storm())
     :practice(_) | :watch(_) | :storm(_) | :landfall(_) => {}
@@ -316,21 +317,25 @@ pub fn Voyage.skip_practice(edit self) {
   if @phase is :instructions | :lesson(_) { @enter(:briefing(:swell)) }
 }
 
-// The storm that follows the watches. The only other that may be watched is the level one.
+// The storm that follows the watches. The only other that may be watched is one with no gaps.
 pub fn Voyage.own_storm(self) -> Kind {
   // It's as good a fit as the answers have earned, and no worse.
   claim is_earned(result, @counted)
   claim (result == :fitted) == is_earned(:fitted, @counted)
-  claim (result == :level) == (findings.of(@counted)?.verdict() == :one_sided)
+  claim (result == :no_gaps) == (findings.of(@counted)?.verdict() == :one_sided)
 
   // The reading says that the gale disagreed just when its storm does.
-  claim findings.of(@counted)?.gale_disagreed() == (result == :disputed)
+  claim findings.of(@counted)?.gale_disagreed() == (result == :gale_disagreed)
 
   found = findings.of(@counted) else panic("a storm comes after the watches")
   match found.verdict() {
-    :ahead | :behind | :level => if found.gale_disagreed() { :disputed } else { :fitted }
-    :mixed => :rough
-    :one_sided => :level
+    :ahead | :behind | :no_clear_lead => if found.gale_disagreed() {
+      :gale_disagreed
+    } else {
+      :fitted
+    }
+    :mixed => :answers_mixed
+    :one_sided => :no_gaps
   }
 }
 
@@ -354,12 +359,12 @@ pub proof fn fitted_frames_bear_out_reading(trip: Voyage, leftward: Flash, right
 // The storm has the last watch's sea, since that's the speed at which its offsets were found.
 pub fn Voyage.raise_storm(edit self, kind: Kind) {
   claim if old @phase is :storm_warning | :landfall(_)
-      and (kind == :level or kind == old @own_storm()) {
+      and (kind == :no_gaps or kind == old @own_storm()) {
     @phase is :storm(raging) and raging.kind == kind and raging.flashes.is_empty()
   }
 
   if @phase is not :storm_warning | :landfall(_) { return }
-  if kind != @own_storm() and kind != :level { return }
+  if kind != @own_storm() and kind != :no_gaps { return }
   reading = @counted.last()?.reading() else panic("a storm comes after the watches")
   @enter(:storm(Storm(kind, reading)))
 }
@@ -424,7 +429,7 @@ pub fn Voyage.answer(edit self, said: Side) {
   :asking(flash) = @lookout else return
   @lookout = :resting(rest_ms)
   match @phase {
-    :practice(round) => @enter(:lesson(Lesson { round, flash, said }))
+    :practice(index) => @enter(:lesson(Lesson { index, flash, said }))
     :watch(stood) => @count_answer(stood, flash, said)
     else => {}
   }
@@ -541,9 +546,9 @@ pub fn Voyage.can_stay_out(self) -> Bool {
   if @phase is not :storm_warning | :landfall(_) { return false }
   if RoundNumber.of(@counted[0].round + 1) is none { return false }
   match @own_storm() {
-    :fitted | :disputed => @phase is :landfall(_)
-    :rough => true
-    :level => false
+    :fitted | :gale_disagreed => @phase is :landfall(_)
+    :answers_mixed => true
+    :no_gaps => false
   }
 }
 

@@ -155,16 +155,16 @@ test "the storm's sparks look attached to the eye that was measured, and are kep
     expect flash.sea() == :gale and (flash.offset() - looks_level).abs() <= 12
   }
 
-  expect ship.ride_out(:level).flashes.map(flash => flash.gap) == [0, 0, 0, 0, 0, 0]
+  expect ship.ride_out(:no_gaps).flashes.map(flash => flash.gap) == [0, 0, 0, 0, 0, 0]
 }
 
 test "no storm with gaps can be raised after one-sided answers" {
   var ship = on_first_watch()
   ship.stand_watches(Eye { bias: each(1000, -1000) })
-  ship.voyage.raise_storm(each(Kind.fitted, Kind.rough))
+  ship.voyage.raise_storm(each(Kind.fitted, Kind.answers_mixed))
   expect ship.voyage.phase is :storm_warning
   ship.voyage.proceed()
-  expect ship.voyage.phase is :storm(raging) and raging.kind == :level
+  expect ship.voyage.phase is :storm(raging) and raging.kind == :no_gaps
 }
 
 test "there's no storm before the watches are done" {

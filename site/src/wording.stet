@@ -10,9 +10,9 @@ pub fn centimeters(mm: Int) -> Int {
 }
 
 pub fn gap_caption(flash: Flash) -> Text {
-  size = centimeters(flash.lead()).abs()
-  if flash.lead() == 0 { return "Level with the mast" }
-  if flash.lead() > 0 { "{size} cm ahead" } else { "{size} cm behind" }
+  size = centimeters(flash.lead_mm()).abs()
+  if flash.lead_mm() == 0 { return "Level with the mast" }
+  if flash.lead_mm() > 0 { "{size} cm ahead" } else { "{size} cm behind" }
 }
 
 pub fn gap_detail(flash: Flash) -> Text {
@@ -20,25 +20,25 @@ pub fn gap_detail(flash: Flash) -> Text {
   if flash.gap == 0 { sweep } else { "{sweep}, {flash.offset().abs()} ms apart" }
 }
 
-// The storm that follows the watches is only a level one if the answers were too one-sided.
+// The storm that follows the watches only has no gaps if the answers were too one-sided.
 pub table storm_warning(kind: Kind) -> Str {
-  :fitted   => "These sparks have been fitted to your eye."
-  :disputed => "The gale disagreed with your other watches, so where these sparks go is a rough guess."
-  :rough    => "Your answers were too mixed to read, so where these sparks go is a rough guess."
-  :level    => "Your answers were too one-sided to read, so the storm has no gaps."
+  :fitted         => "These sparks have been fitted to your eye."
+  :gale_disagreed => "The gale disagreed with your other watches, so where these sparks go is a rough guess."
+  :answers_mixed  => "Your answers were too mixed to read, so where these sparks go is a rough guess."
+  :no_gaps        => "Your answers were too one-sided to read, so the storm has no gaps."
 }
 
 pub table storm_placing(kind: Kind) -> Str {
-  :fitted   => "Each spark was put where your answers in the gale said that it would look attached."
-  :disputed => "The gale disagreed with your other watches, so each spark’s place was a rough guess."
-  :rough    => "Your answers were too mixed to read, so each spark’s place was a rough guess."
-  :level    => "Nothing was fitted to you this time. If a spark seemed to trail, that gap was your own."
+  :fitted         => "Each spark was put where your answers in the gale said that it would look attached."
+  :gale_disagreed => "The gale disagreed with your other watches, so each spark’s place was a rough guess."
+  :answers_mixed  => "Your answers were too mixed to read, so each spark’s place was a rough guess."
+  :no_gaps        => "Nothing was fitted to you this time. If a spark seemed to trail, that gap was your own."
 }
 
 pub fn storm_headline(flashes: [Flash]) -> Str {
-  if flashes.all(flash => flash.lead() > 0) { return "Every spark was ahead of the mast" }
-  if flashes.all(flash => flash.lead() < 0) { return "Every spark was behind the mast" }
-  if flashes.all(flash => flash.lead() == 0) { return "Every spark was level with the mast" }
+  if flashes.all(flash => flash.lead_mm() > 0) { return "Every spark was ahead of the mast" }
+  if flashes.all(flash => flash.lead_mm() < 0) { return "Every spark was behind the mast" }
+  if flashes.all(flash => flash.lead_mm() == 0) { return "Every spark was level with the mast" }
   "Here is where the sparks really were"
 }
 
@@ -61,7 +61,7 @@ pub fn verdict_headline(found: Findings) -> Text {
   match found.verdict() {
     :ahead => "Your eye runs {found.lead_ms} ms ahead of the world"
     :behind => "Your eye runs {-found.lead_ms} ms behind the world"
-    :level => "No clear lead this time"
+    :no_clear_lead => "No clear lead this time"
     :one_sided => "Your answers were too one-sided to read"
     :mixed => "Your answers were too mixed to read"
   }
@@ -82,8 +82,9 @@ pub fn verdict_detail(found: Findings) -> Text {
     :behind =>
       "A spark looked level when it was where the mast had been {-found.lead_ms} ms earlier, "
         + "{margin}.{limit} That’s unusual, since for most people a flash seems to trail."
-    :level => "Your lead came to {found.lead_ms} ms, {margin}, which can’t be told from none. The "
-      + "effect tends to vanish if your eyes follow the mast, so try holding them on the star."
+    :no_clear_lead =>
+      "Your lead came to {found.lead_ms} ms, {margin}, which can’t be told from none. The "
+        + "effect tends to vanish if your eyes follow the mast, so try holding them on the star."
     :one_sided => "In at least one watch, most sparks got the same answer, whichever way the mast "
       + "was going. That shows a liking for one side, and the page won’t take it for a lead."
     :mixed => "Even wide gaps got answers on both sides, so the figures below are rough. Try again "
@@ -100,7 +101,7 @@ pub fn gale_note(found: Findings) -> Str {
 // This comes last, while a further round is on offer.
 pub fn suggestion(found: Findings) -> Str {
   match found.verdict() {
-    :level => " You can also stay out for more sparks, which may bring out a small lead."
+    :no_clear_lead => " You can also stay out for more sparks, which may bring out a small lead."
     :mixed => " You can also stay out for more sparks, which may be enough to give a reading."
     :ahead | :behind | :one_sided => ""
   }
@@ -108,7 +109,8 @@ pub fn suggestion(found: Findings) -> Str {
 
 pub fn before_this_round(earlier: Findings) -> Text {
   said: Text = match earlier.verdict() {
-    :ahead | :behind | :level => listed(earlier.lead_ms, earlier.margin_ms, earlier.may_be_more())
+    :ahead | :behind | :no_clear_lead =>
+      listed(earlier.lead_ms, earlier.margin_ms, earlier.may_be_more())
     :mixed => "too mixed to read"
     :one_sided => panic("no round follows one-sided answers")
   }

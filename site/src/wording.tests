@@ -11,16 +11,17 @@ expect [0, 4, 5, 427, -5, -424].map(centimeters) == [0, 0, 1, 43, -1, -42]
 test "ahead and behind go by the way that the mast was sweeping" {
   ahead = in_gale(Aims { leftward: -61 })
   behind = in_gale(Aims { rightward: -20 })
-  level = in_gale(Aims { rightward: 0 })
+  attached = in_gale(Aims { rightward: 0 })
   expect gap_caption(ahead) == "43 cm ahead"
   expect gap_detail(ahead) == "Sweeping leftward, 61 ms apart"
   expect gap_caption(behind) == "14 cm behind"
-  expect gap_caption(level) == "Level with the mast" and gap_detail(level) == "Sweeping rightward"
+  expect gap_caption(attached) == "Level with the mast"
+    and gap_detail(attached) == "Sweeping rightward"
 
   expect storm_headline([ahead, ahead]) == "Every spark was ahead of the mast"
   expect storm_headline([behind, behind]) == "Every spark was behind the mast"
-  expect storm_headline([level, level]) == "Every spark was level with the mast"
-  expect storm_headline([ahead, level]) == "Here is where the sparks really were"
+  expect storm_headline([attached, attached]) == "Every spark was level with the mast"
+  expect storm_headline([ahead, attached]) == "Here is where the sparks really were"
 }
 
 test "a verdict's words carry its figures" {
@@ -52,16 +53,16 @@ test "no reading both finds a liking and denies one, and every reading does one 
   expect said.contains("You leaned toward") == (found.bias_ms.abs() > found.margin_ms)
 }
 
-test "a stray gale makes any reading rough, with or without a figure, unless it went unread" {
-  stray = Findings { lead_ms: 25, margin_ms: 23, bias_ms: 0, has_stray_gale: true }
+test "a gale that disagrees makes any reading rough, with or without a figure, unless it went unread" {
+  found = Findings { lead_ms: 25, margin_ms: 23, bias_ms: 0, gale_lead_ms: 60 }
   for lead_ms in [25, 0, -25] {
-    expect gale_note(Findings { ..stray, lead_ms })
+    expect gale_note(Findings { ..found, lead_ms })
       == " The gale disagreed with your other watches, so this reading is rough."
   }
 
-  expect gale_note(Findings { ..stray, has_stray_gale: false }) == ""
-  expect gale_note(Findings { ..stray, margin_ms: 41 }) == ""
-  expect gale_note(Findings { ..stray, has_one_sided_watch: true }) == ""
+  expect gale_note(Findings { ..found, gale_lead_ms: 55 }) == ""
+  expect gale_note(Findings { ..found, margin_ms: 41 }) == ""
+  expect gale_note(Findings { ..found, has_one_sided_watch: true }) == ""
 }
 
 test "the first screen gives no figure for a lead that's within its margin" {
@@ -114,7 +115,8 @@ test "the log says that a lead may be more just when its reading did" (
     " or more"
   }
 
-  expect last_entry(entry).ends_with("{lead_ms} ms{warning}.") == (found.verdict() != :level)
+  expect last_entry(entry).ends_with("{lead_ms} ms{warning}.")
+    == (found.verdict() != :no_clear_lead)
   expect listed_entry(entry) == "{lead_ms} ± {found.margin_ms} ms{warning}"
   expect before_this_round(found) == "Before this round: {listed_entry(entry)}."
 }

@@ -32,7 +32,7 @@ pub fn next_offset(answers: [Answer]) -> Offset {
 
 // So many standard errors of the mean of several levels, in milliseconds. One eye gave all the
 // answers, so they're used together to judge how blurred it is.
-pub fn margin(series: [List<Answer>], errors: F64 = 2.0) -> Int {
+pub fn margin(series: [List<Answer>], errors: F64) -> Int {
   var total = 0.0, variance = 0.0
   for blur in possible_blurs {
     fits = series.map(answers => fit(answers, blur))

@@ -33,8 +33,8 @@ test "answers that contradict each other leave the estimate unsure" {
     said: if offset < 0 { :right } else { :left },
   })
 
-  expect margin([backward, backward]) > 80
-  expect margin([answers_for(40), answers_for(-40)]) < 30
+  expect margin([backward, backward], 2.0) > 80
+  expect margin([answers_for(40), answers_for(-40)], 2.0) < 30
 }
 
 test "left and right are treated alike" (sparks: [(Offset, Bool); 8]) {
@@ -58,7 +58,7 @@ test "calling a spark left in place of right never moves the level left" (
 }
 
 // Six series from an eye with this blur, whose level is 50. Returns the error in the mean level,
-// and the margin that's given for it.
+// and a margin of two standard errors.
 fn simulate_eye(seed: Int, blur: F64) -> (Int, Int) {
   var rng = random.new(seed), series = List.filled(6, List<Answer>())
   for edit answers in series {
@@ -69,7 +69,7 @@ fn simulate_eye(seed: Int, blur: F64) -> (Int, Int) {
     }
   }
 
-  (series.sum(answers => level(answers)) / 6 - 50, margin(series))
+  (series.sum(answers => level(answers)) / 6 - 50, margin(series, 2.0))
 }
 
 test "the margin holds the truth at least nine times in ten" {

@@ -80,7 +80,7 @@ pub fn of(watches: [Watch]) -> Findings? {
   series = watches.flat_map(stood => [stood.leftward, stood.rightward])
   Findings {
     lead_ms: found.sum(reading => reading.lead_ms()) / found.size,
-    margin_ms: cautious(estimate.margin(series, errors: standard_errors(watches[0].round))),
+    margin_ms: cautious(estimate.margin(series, standard_errors(watches[0].round))),
     bias_ms: found.sum(reading => reading.bias_ms()) / found.size,
     sparks: watches.sum(stood => stood.leftward.size + stood.rightward.size),
     is_at_limit: found.any(it => max(it.leftward.abs(), it.rightward.abs()) >= near_limit),
@@ -110,12 +110,14 @@ pub fn Findings.verdict(self) -> Verdict {
   }
 }
 
+// Whether the answers gave a lead and a margin, even if that lead can't be told from none.
+pub fn Findings.was_read(self) -> Bool { @verdict() is :ahead | :behind | :no_clear_lead }
+
 // The warning that a lead may be more only comes with a headline that has a figure.
 pub fn Findings.may_be_more(self) -> Bool { @is_at_limit and @verdict() is :ahead | :behind }
 
 // Answers that went unread have no lead for the gale to disagree with.
 pub fn Findings.gale_disagreed(self) -> Bool {
   gale_lead_ms = @gale_lead_ms else return false
-  @verdict() is :ahead | :behind | :no_clear_lead
-    and (gale_lead_ms - @lead_ms).abs() > widest_disagreement
+  @was_read() and (gale_lead_ms - @lead_ms).abs() > widest_disagreement
 }

@@ -111,7 +111,7 @@ fn has_figure(found: Findings) -> Bool { found.verdict() is :ahead | :behind }
 
 // The widest margins are the likeliest to hold, but nobody sees them, since those voyages go
 // unread.
-fn is_told(found: Findings) -> Bool { wording.verdict_detail(found).contains("give or take") }
+fn is_told(found: Findings) -> Bool { wording.explanation(found, false).contains("give or take") }
 
 test "each round's margin holds the true lead in nine voyages of ten, and of those that give it" {
   set_time_limit(600s)

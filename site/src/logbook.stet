@@ -47,7 +47,7 @@ pub fn Logbook.record(edit self, voyage: Uuid, found: Findings, now: Moment) {
   }
 
   @entries.retain(other => other.voyage != voyage)
-  if found.verdict() is :one_sided | :mixed { return }
+  if not found.was_read() { return }
   @entries.insert(0, Entry {
     at: now,
     lead_ms: found.lead_ms,

@@ -15,11 +15,7 @@ pub view Report(watches: List<Watch>, found: Findings, before: Findings?, can_st
       <p class="basis">"From {found.sparks} sparks"</p>
       if before is some(earlier) { <p class="basis">{wording.before_this_round(earlier)}</p> }
     </hgroup>
-    <p>
-      {wording.verdict_detail(found)}
-      {wording.gale_note(found)}
-      if can_stay_out { {wording.suggestion(found)} }
-    </p>
+    <p>{wording.explanation(found, can_stay_out)}</p>
     if can_stay_out { <footer><StayOut/></footer> }
     <Chart watches={watches}/>
     <ReadingsTable readings={findings.readings(watches)}/>

@@ -1,5 +1,5 @@
 // The sentences that say what was found.
-import ./findings { Findings }
+import ./findings { Findings, Verdict }
 import ./logbook { Entry }
 import ./stage { Flash }
 import ./storm { Kind }
@@ -67,43 +67,55 @@ pub fn verdict_headline(found: Findings) -> Text {
   }
 }
 
-pub fn verdict_detail(found: Findings) -> Text {
-  margin = "give or take {found.margin_ms} ms"
-  limit = if found.is_at_limit {
-    " Some sparks were as far out as they go, so it may be more."
-  } else {
-    ""
+// The paragraph under the headline.
+pub fn explanation(found: Findings, can_stay_out: Bool) -> Text {
+  var sentences: List<Text> = [observation(found)]
+  if found.may_be_more() {
+    sentences.push("Some sparks were as far out as they go, so it may be more.")
   }
 
+  sentences.push(comment_on(found.verdict()))
+  if found.gale_disagreed() {
+    sentences.push("The gale disagreed with your other watches, so this reading is rough.")
+  }
+
+  if can_stay_out and suggestion(found.verdict()) is some(suggested) { sentences.push(suggested) }
+  sentences.join(" ")
+}
+
+fn observation(found: Findings) -> Text {
+  margin = "give or take {found.margin_ms} ms"
   match found.verdict() {
     :ahead => "A spark looked level when it was where the mast would be {found.lead_ms} ms later, "
-      + "{margin}.{limit} This is the flash-lag effect: we tend to see a moving thing further along "
-      + "its path than a flash that was right beside it."
-    :behind =>
-      "A spark looked level when it was where the mast had been {-found.lead_ms} ms earlier, "
-        + "{margin}.{limit} That’s unusual, since for most people a flash seems to trail."
+      + "{margin}."
+    :behind => "A spark looked level when it was where the mast had been {-found.lead_ms} ms "
+      + "earlier, {margin}."
     :no_clear_lead =>
-      "Your lead came to {found.lead_ms} ms, {margin}, which can’t be told from none. The "
-        + "effect tends to vanish if your eyes follow the mast, so try holding them on the star."
+      "Your lead came to {found.lead_ms} ms, {margin}, which can’t be told from none."
     :one_sided => "In at least one watch, most sparks got the same answer, whichever way the mast "
-      + "was going. That shows a liking for one side, and the page won’t take it for a lead."
-    :mixed => "Even wide gaps got answers on both sides, so the figures below are rough. Try again "
-      + "in a darker room, and use “Missed it” for a spark that you didn’t see."
+      + "was going."
+    :mixed => "Even wide gaps got answers on both sides, so the figures below are rough."
   }
 }
 
-// This follows the verdict's detail.
-pub fn gale_note(found: Findings) -> Str {
-  if not found.gale_disagreed() { return "" }
-  " The gale disagreed with your other watches, so this reading is rough."
+fn comment_on(verdict: Verdict) -> Text {
+  match verdict {
+    :ahead => "This is the flash-lag effect: we tend to see a moving thing further along its path "
+      + "than a flash that was right beside it."
+    :behind => "That’s unusual, since for most people a flash seems to trail."
+    :no_clear_lead =>
+      "The effect tends to vanish if your eyes follow the mast, so try holding them "
+        + "on the star."
+    :one_sided => "That shows a liking for one side, and the page won’t take it for a lead."
+    :mixed => "Try again in a darker room, and use “Missed it” for a spark that you didn’t see."
+  }
 }
 
-// This comes last, while a further round is on offer.
-pub fn suggestion(found: Findings) -> Str {
-  match found.verdict() {
-    :no_clear_lead => " You can also stay out for more sparks, which may bring out a small lead."
-    :mixed => " You can also stay out for more sparks, which may be enough to give a reading."
-    :ahead | :behind | :one_sided => ""
+fn suggestion(verdict: Verdict) -> Str? {
+  match verdict {
+    :no_clear_lead => "You can also stay out for more sparks, which may bring out a small lead."
+    :mixed => "You can also stay out for more sparks, which may be enough to give a reading."
+    :ahead | :behind | :one_sided => none
   }
 }
 

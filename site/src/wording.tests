@@ -27,12 +27,12 @@ test "ahead and behind go by the way that the mast was sweeping" {
 test "a verdict's words carry its figures" {
   ahead = Findings { lead_ms: 62, margin_ms: 12, bias_ms: -20, is_at_limit: true }
   expect verdict_headline(ahead) == "Your eye runs 62 ms ahead of the world"
-  expect verdict_detail(ahead).contains("62 ms later, give or take 12 ms. Some sparks")
+  expect explanation(ahead, false).contains("62 ms later, give or take 12 ms. Some sparks")
   expect bias_note(ahead) == "You leaned toward “right”, by 20 ms."
 
   behind = Findings { lead_ms: -30, margin_ms: 12, bias_ms: 12 }
   expect verdict_headline(behind) == "Your eye runs 30 ms behind the world"
-  expect verdict_detail(behind).contains("been 30 ms earlier, give or take 12 ms. That’s")
+  expect explanation(behind, false).contains("been 30 ms earlier, give or take 12 ms. That’s")
   expect bias_note(behind) == "You showed no clear liking."
 
   expect verdict_headline(Findings { ..ahead, lead_ms: 12 }) == "No clear lead this time"
@@ -47,22 +47,34 @@ test "no reading both finds a liking and denies one, and every reading does one 
   has_one_sided_watch: Bool,
 ) {
   found = Findings { lead_ms, margin_ms, bias_ms, has_one_sided_watch }
-  said = verdict_detail(found) + bias_note(found)
+  said = explanation(found, false) + bias_note(found)
   finds_one = said.contains("shows a liking") or said.contains("You leaned toward")
   expect said.contains("no clear liking") != finds_one
   expect said.contains("You leaned toward") == (found.bias_ms.abs() > found.margin_ms)
 }
 
+fn unread_like(found: Findings) -> List<Findings> {
+  [Findings { ..found, margin_ms: 41 }, Findings { ..found, has_one_sided_watch: true }]
+}
+
 test "a gale that disagrees makes any reading rough, with or without a figure, unless it went unread" {
   found = Findings { lead_ms: 25, margin_ms: 23, bias_ms: 0, gale_lead_ms: 60 }
   for lead_ms in [25, 0, -25] {
-    expect gale_note(Findings { ..found, lead_ms })
-      == " The gale disagreed with your other watches, so this reading is rough."
+    agreed = explanation(Findings { ..found, lead_ms, gale_lead_ms: lead_ms + 30 }, false)
+    expect not agreed.contains("gale")
+    expect explanation(Findings { ..found, lead_ms }, false)
+      == "{agreed} The gale disagreed with your other watches, so this reading is rough."
   }
 
-  expect gale_note(Findings { ..found, gale_lead_ms: 55 }) == ""
-  expect gale_note(Findings { ..found, margin_ms: 41 }) == ""
-  expect gale_note(Findings { ..found, has_one_sided_watch: true }) == ""
+  for unread in unread_like(found) { expect not explanation(unread, false).contains("gale") }
+}
+
+test "answers that went unread aren't said to have a lead that may be more" {
+  found = Findings { lead_ms: 150, margin_ms: 27, bias_ms: 0, is_at_limit: true }
+  expect explanation(found, false).contains("may be more")
+  for unread in unread_like(found) {
+    expect not explanation(unread, false).contains("may be more")
+  }
 }
 
 test "the first screen gives no figure for a lead that's within its margin" {
@@ -105,7 +117,8 @@ test "the log says that a lead may be more just when its reading did" (
   found = Findings { lead_ms, margin_ms: margin_ms % 41, bias_ms: 0, is_at_limit }
   var book = Logbook {}
   book.record(uuid.nil, found, Moment.epoch())
-  was_warned = verdict_detail(found).contains("it may be more")
+  was_warned = explanation(found, false).contains("it may be more")
+  expect was_warned == (is_at_limit and found.lead_ms.abs() > found.margin_ms)
   entry = json.decode<Logbook>(json.encode(book)).entries[0]
   warning = if not was_warned {
     ""

@@ -47,7 +47,7 @@ pub fn answer(said: Side) {
 }
 
 fn write_log() {
-  found = findings.of(@trip.counted) else panic("the log is written after the watches")
+  found = findings.of(@trip.rounds.counted) else panic("the log is written after the watches")
   (id, now) = (@trip_id, Clock.now())
   @log.change(book => book.record(id, found, now))
 }

@@ -9,8 +9,8 @@ import ./taps
 import ./wording
 
 pub view Landfall(past: Storm?) {
-  live found = findings.of(game.trip.counted)
-  live before = findings.of(game.trip.counted_before)
+  live found = findings.of(game.trip.rounds.counted)
+  live before = findings.of(game.trip.rounds.counted_before)
   live can_stay_out = game.trip.can_stay_out()
 
   <article class="landfall">
@@ -20,7 +20,7 @@ pub view Landfall(past: Storm?) {
     if past is some(watched) { <FrozenStorm past={watched}/> } else { <SkippedStorm/> }
     if @found is some(found) {
       <Report
-        watches={game.trip.counted}
+        watches={game.trip.rounds.counted}
         found={found}
         before={@before}
         can_stay_out={@can_stay_out}

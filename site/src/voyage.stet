@@ -3,6 +3,7 @@ import ./estimate { Answer, Side }
 import ./findings
 import ./lookout { Lookout, rest_ms, settle_ms }
 import ./practice { Lesson, SparkIndex }
+import ./rounds { Rounds, goes_on_from, rounds_in }
 import ./stage { Aims, Cue, Flash, Frame }
 import ./storm { Kind, Storm }
 import ./swing { Heading, Sea, longest_step_ms }
@@ -22,14 +23,8 @@ pub type Phase =
 
 pub type Voyage {
   pub readonly phase: Phase = :welcome,
-  // The three watches that the reading is made from, with every round that has counted, and the
-  // same without the latest round.
-  pub readonly counted: List<Watch> = [],
-  pub readonly counted_before: List<Watch> = [],
-  // The watches that are over, in a round that isn't.
-  finished: List<Watch> = [],
-  // The frozen frames that the player left to stay out, which come back if the round is dropped.
-  left_behind: Storm? = none,
+  // These are all that's carried from one phase to the next.
+  pub readonly rounds: Rounds = Rounds(),
   // This screen has come up because a further round was too one-sided.
   pub readonly was_one_sided: Bool = false,
   pub readonly is_paused: Bool = false,
@@ -39,31 +34,16 @@ pub type Voyage {
   // The direction of the latest answer, for as long as that answer can be changed.
   changeable: Heading? = none,
 }
-  // The reading has as many leftward sweeps as rightward ones in each sea, eight for each round.
-  claim @counted.size == 0 or @counted.size == 3
-  claim every i in 0..@counted.size {
-    Int(@counted[i].sea) == i and is_stood(@counted[i], rounds_in(@counted))
-  }
-  // A round's watches are stood once each, from the swell to the gale.
-  claim @finished.size < 3
-  claim every i in 0..@finished.size {
-    Int(@finished[i].sea) == i
-      and is_stood(@finished[i], rounds_in(@counted) + 1)
-      and goes_on_from(@finished[i], @counted)
-  }
-  claim comes_after(@phase, @finished, @counted)
-  // Staying out never makes a reading one-sided, and no one-sided watch of a further round is kept.
-  claim if rounds_in(@counted) > 1 { findings.of(@counted)?.verdict() != :one_sided }
-  claim if not @counted.is_empty() {
-    every stood in @finished { not stood.is_one_sided() }
-  }
+  claim comes_after(@phase, @rounds)
   claim if @was_one_sided { @phase is :landfall(_) }
-  claim if @phase is :storm(raging) | :landfall(some(raging)) { is_earned(raging.kind, @counted) }
-  claim if @left_behind is some(past) {
+  claim if @phase is :storm(raging) | :landfall(some(raging)) {
+    is_earned(raging.kind, @rounds.counted)
+  }
+  claim if @rounds.left_behind is some(past) {
     @phase is :briefing(_) | :watch(_)
-      and is_from_gale(past, @counted)
+      and is_from_gale(past, @rounds.counted)
       and past.is_over()
-      and is_earned(past.kind, @counted)
+      and is_earned(past.kind, @rounds.counted)
   }
   // No spark is awaited or held during a pause, or while there's something to read.
   claim if @is_paused or not @is_underway() { @lookout is :resting(_) }
@@ -90,7 +70,7 @@ pub type Voyage {
   // The frames to come back to last for as long as the round does.
   claim every method {
     if old @phase is :briefing(_) | :watch(_) and @phase is :briefing(_) | :watch(_) {
-      identical(@left_behind, old @left_behind)
+      identical(@rounds.left_behind, old @rounds.left_behind)
     }
   }
   // Only a frame adds to a storm's frames.
@@ -98,26 +78,9 @@ pub type Voyage {
     @storm_frames().is_empty() or @storm_frames() == old @storm_frames()
   }
 
-spec fn rounds_in(counted: [Watch]) -> Int {
-  if counted.is_empty() { 0 } else { counted[0].round }
-}
-
-spec fn is_stood(stood: Watch, rounds: Int) -> Bool {
-  stood.round == rounds and stood.leftward.size == 8 * rounds and stood.rightward.size == 8 * rounds
-}
-
-// Whether a watch is in the next round, and begins with all the answers that have counted in its
-// sea.
-spec fn goes_on_from(stood: Watch, counted: [Watch]) -> Bool {
-  stood.round == rounds_in(counted) + 1
-    and if counted.get(Int(stood.sea)) is some(earlier) {
-      stood.leftward[..8 * (stood.round - 1)] == earlier.leftward
-        and stood.rightward[..8 * (stood.round - 1)] == earlier.rightward
-    }
-}
-
 // Whether a phase has its place after these watches. A storm is made from the gale's reading.
-spec fn comes_after(phase: Phase, finished: [Watch], counted: [Watch]) -> Bool {
+spec fn comes_after(phase: Phase, rounds: Rounds) -> Bool {
+  (finished, counted) = (rounds.finished, rounds.counted)
   match phase {
     :welcome | :instructions | :practice(_) | :lesson(_) =>
       finished.is_empty() and counted.is_empty()
@@ -155,13 +118,13 @@ spec fn gale_agrees(counted: [Watch], lead_ms: Int) -> Bool {
 
 // The record: the answers so far for one sea and direction, with those of an unfinished round.
 spec fn Voyage.answers(self, sea: Sea, heading: Heading) -> [Answer] {
-  if Int(sea) < @finished.size { return answers_in(@finished[Int(sea)], heading) }
+  if Int(sea) < @rounds.finished.size { return answers_in(@rounds.finished[Int(sea)], heading) }
   if @phase is :watch(stood) and stood.sea == sea { return answers_in(stood, heading) }
   @counted_answers(sea, heading)
 }
 
 spec fn Voyage.counted_answers(self, sea: Sea, heading: Heading) -> [Answer] {
-  if @counted.is_empty() { [] } else { answers_in(@counted[Int(sea)], heading) }
+  if @rounds.counted.is_empty() { [] } else { answers_in(@rounds.counted[Int(sea)], heading) }
 }
 
 spec fn answers_in(stood: Watch, heading: Heading) -> [Answer] {
@@ -175,17 +138,18 @@ spec fn has_same_answers(after: Voyage, before: Voyage) -> Bool {
 }
 
 spec fn has_same_reading(after: Voyage, before: Voyage) -> Bool {
-  after.counted == before.counted and after.counted_before == before.counted_before
+  after.rounds.counted == before.rounds.counted
+    and after.rounds.counted_before == before.rounds.counted_before
 }
 
 // Whether a further round has been dropped, for the last screen as it was left.
 spec fn is_back(after: Voyage, before: Voyage) -> Bool {
-  identical(after.phase, :landfall(before.left_behind)) and has_same_reading(after, before)
+  identical(after.phase, :landfall(before.rounds.left_behind)) and has_same_reading(after, before)
 }
 
 spec fn Voyage.storm_frames(self) -> [Flash] {
   if @phase is :storm(raging) | :landfall(some(raging)) { return raging.flashes }
-  if @left_behind is some(past) { past.flashes } else { [] }
+  if @rounds.left_behind is some(past) { past.flashes } else { [] }
 }
 
 pub fn Voyage.new() -> Voyage { Voyage {} }
@@ -206,9 +170,9 @@ pub fn Voyage.is_underway(self) -> Bool { @phase is :practice(_) | :watch(_) | :
 pub fn Voyage.is_asking(self) -> Bool { @lookout is :asking(_) }
 
 // The number of the round that's being stood, unless that's the first.
-pub fn Voyage.further_round(self) -> Int? {
+pub fn Voyage.further_round(self) -> RoundNumber? {
   if @phase is not :briefing(_) | :watch(_) { return none }
-  (try @counted.first()).round + 1
+  @rounds.further_round()
 }
 
 // Whether there are answers, and the screen that shows their reading is still to come. In a further
@@ -223,7 +187,7 @@ pub fn Voyage.has_answers_to_lose(self) -> Bool {
   claim result == (has_uncounted or @phase is :storm_warning | :storm(_))
 
   if @phase is :storm_warning | :storm(_) { return true }
-  not @finished.is_empty() or (@phase is :watch(stood) and stood.answered() > 0)
+  not @rounds.finished.is_empty() or (@phase is :watch(stood) and stood.answered() > 0)
 }
 
 pub fn Voyage.cue(self) -> Cue {
@@ -307,7 +271,7 @@ pub fn Voyage.proceed(edit self) {
     :instructions => @enter(:practice(0))
     :lesson(taught) =>
       @enter(if taught.next_spark() is some(index) { :practice(index) } else { :briefing(:swell) })
-    :briefing(sea) => @enter(:watch(@counted.get(Int(sea))?.again() else Watch(sea)))
+    :briefing(sea) => @enter(:watch(@rounds.begin_watch(sea)))
     :storm_warning => @raise_storm(@own_storm())
     :practice(_) | :watch(_) | :storm(_) | :landfall(_) => {}
   }
@@ -320,14 +284,14 @@ pub fn Voyage.skip_practice(edit self) {
 // The storm that follows the watches. The only other that may be watched is one with no gaps.
 pub fn Voyage.own_storm(self) -> Kind {
   // It's as good a fit as the answers have earned, and no worse.
-  claim is_earned(result, @counted)
-  claim (result == :fitted) == is_earned(:fitted, @counted)
-  claim (result == :no_gaps) == (findings.of(@counted)?.verdict() == :one_sided)
+  claim is_earned(result, @rounds.counted)
+  claim (result == :fitted) == is_earned(:fitted, @rounds.counted)
+  claim (result == :no_gaps) == (findings.of(@rounds.counted)?.verdict() == :one_sided)
 
   // The reading says that the gale disagreed just when its storm does.
-  claim findings.of(@counted)?.gale_disagreed() == (result == :gale_disagreed)
+  claim findings.of(@rounds.counted)?.gale_disagreed() == (result == :gale_disagreed)
 
-  found = findings.of(@counted) else panic("a storm comes after the watches")
+  found = findings.of(@rounds.counted) else panic("a storm comes after the watches")
   match found.verdict() {
     :ahead | :behind | :no_clear_lead => if found.gale_disagreed() {
       :gale_disagreed
@@ -347,7 +311,7 @@ pub proof fn fitted_frames_bear_out_reading(trip: Voyage, leftward: Flash, right
     and past.flashes.has(leftward)
     and past.flashes.has(rightward)
   require leftward.heading() == :leftward and rightward.heading() == :rightward
-  claim findings.of(trip.counted) is some(found)
+  claim findings.of(trip.rounds.counted) is some(found)
     and (rightward.offset() - leftward.offset() - 2 * found.lead_ms).abs() <= 61
 
   if trip.phase is :landfall(some(past)) {
@@ -365,14 +329,14 @@ pub fn Voyage.raise_storm(edit self, kind: Kind) {
 
   if @phase is not :storm_warning | :landfall(_) { return }
   if kind != @own_storm() and kind != :no_gaps { return }
-  reading = @counted.last()?.reading() else panic("a storm comes after the watches")
+  reading = @rounds.counted.last()?.reading() else panic("a storm comes after the watches")
   @enter(:storm(Storm(kind, reading)))
 }
 
 // This waits for no frame, since a picture that stutters can hold up a storm for ever.
 pub fn Voyage.skip_storm(edit self) {
   // Once a round has counted, the last screen is this one step away, or else `go_back` is.
-  claim (@phase is :landfall(_)) == (old @counted.size == 3 and old @further_round() is none)
+  claim (@phase is :landfall(_)) == (old @rounds.counted.size == 3 and old @further_round() is none)
   claim if old @phase is :storm_warning | :storm(_) {
     @phase is :landfall(none) and not @is_paused
   } else {
@@ -412,7 +376,8 @@ pub fn Voyage.answer(edit self, said: Side) {
 
   // The reading changes just when a round is finished, and then it gains that one round.
   claim if old @phase is :watch(_) and @phase is :storm_warning {
-    @counted_before == old @counted and rounds_in(@counted) == old rounds_in(@counted) + 1
+    @rounds.counted_before == old @rounds.counted
+      and rounds_in(@rounds.counted) == old rounds_in(@rounds.counted) + 1
   } else {
     has_same_reading(self, old self)
   }
@@ -446,27 +411,19 @@ fn Voyage.count_answer(edit self, take stood: Watch, flash: Flash, said: Side) {
     return
   }
 
-  finished = @finished + [stood]
-  if not @counted.is_empty() and is_too_one_sided(finished) {
+  rounds = @rounds.after_watch(stood) else {
     @go_back()
     @was_one_sided = true
-  } else if Sea.all.get(finished.size) is some(sea) {
-    self = Voyage {
-      phase: :briefing(sea),
-      counted: @counted,
-      counted_before: @counted_before,
-      finished,
-      left_behind: @left_behind,
-    }
-  } else {
-    self = Voyage { phase: :storm_warning, counted: finished, counted_before: @counted }
+    return
   }
-}
 
-// The mean liking is only known once all three watches are over.
-fn is_too_one_sided(finished: [Watch]) -> Bool {
-  finished.any(stood => stood.is_one_sided())
-    or (finished.size == Sea.all.size and findings.of(finished)?.verdict() == :one_sided)
+  phase: Phase = if Sea.all.get(Int(stood.sea) + 1) is some(sea) {
+    :briefing(sea)
+  } else {
+    :storm_warning
+  }
+
+  self = Voyage { phase, rounds }
 }
 
 pub fn Voyage.can_change_to(self, said: Side) -> Bool {
@@ -520,9 +477,7 @@ fn after_change(take trip: Voyage, said: Side) -> Voyage {
 // Whether two voyages differ at most in how far the wait for the next question has got.
 spec fn is_same_but_for_wait(one: Voyage, other: Voyage) -> Bool {
   identical(one.phase, other.phase)
-    and has_same_reading(one, other)
-    and one.finished == other.finished
-    and identical(one.left_behind, other.left_behind)
+    and identical(one.rounds, other.rounds)
     and one.changeable == other.changeable
 }
 
@@ -537,14 +492,14 @@ pub proof fn change_is_as_if_first(asked: Voyage, slip: Side, later: Voyage, sai
 // Whether this screen offers a further round.
 pub fn Voyage.can_stay_out(self) -> Bool {
   claim result
-    == (rounds_in(@counted) < 3 and match @phase {
-      :landfall(_) => findings.of(@counted)?.verdict() != :one_sided
-      :storm_warning => findings.of(@counted)?.verdict() == :mixed
+    == (rounds_in(@rounds.counted) < 3 and match @phase {
+      :landfall(_) => findings.of(@rounds.counted)?.verdict() != :one_sided
+      :storm_warning => findings.of(@rounds.counted)?.verdict() == :mixed
       else => false
     })
 
   if @phase is not :storm_warning | :landfall(_) { return false }
-  if RoundNumber.of(@counted[0].round + 1) is none { return false }
+  if @rounds.further_round() is none { return false }
   match @own_storm() {
     :fitted | :gale_disagreed => @phase is :landfall(_)
     :answers_mixed => true
@@ -555,35 +510,27 @@ pub fn Voyage.can_stay_out(self) -> Bool {
 pub fn Voyage.stay_out(edit self) {
   claim if old @can_stay_out() {
     @phase is :briefing(:swell)
-      and @further_round() == rounds_in(@counted) + 1
-      and identical(@left_behind, if old @phase is :landfall(past) { past } else { none })
+      and @further_round() == rounds_in(@rounds.counted) + 1
+      and identical(@rounds.left_behind, if old @phase is :landfall(past) { past } else { none })
   } else {
     identical(self, old self)
   }
 
   if not @can_stay_out() { return }
-  self = Voyage {
-    phase: :briefing(:swell),
-    counted: @counted,
-    counted_before: @counted_before,
-    left_behind: if @phase is :landfall(past) { past } else { none },
-  }
+  frozen = if @phase is :landfall(past) { past } else { none }
+  self = Voyage { phase: :briefing(:swell), rounds: @rounds.after_staying_out(frozen) }
 }
 
 pub fn Voyage.go_back(edit self) {
   // From anywhere in a further round, this one step drops it all.
-  claim if old @counted.size == 3 and old @phase is :briefing(_) | :watch(_) {
+  claim if old @rounds.counted.size == 3 and old @phase is :briefing(_) | :watch(_) {
     is_back(self, old self) and not @was_one_sided
   } else {
     identical(self, old self)
   }
 
   if @further_round() is none { return }
-  self = Voyage {
-    phase: :landfall(@left_behind),
-    counted: @counted,
-    counted_before: @counted_before,
-  }
+  self = Voyage { phase: :landfall(copy @rounds.left_behind), rounds: @rounds.after_going_back() }
 }
 
 // For a spark that wasn't seen. It doesn't count, and another takes its place.
@@ -613,23 +560,16 @@ pub fn Voyage.look_away(edit self) {
   @changeable = none
 }
 
-// Only the watches, and the frames to come back to, are carried from one phase to the next.
 fn Voyage.enter(edit self, take phase: Phase) {
-  proved require comes_after(phase, @finished, @counted) and @phase is not :watch(_)
+  proved require comes_after(phase, @rounds) and @phase is not :watch(_)
   proved require if phase is :watch(stood) { stood.answered() == 0 }
   proved require if phase is :storm(raging) { raging.flashes.is_empty() }
   proved require if phase is :landfall(some(past)) { past.flashes == @storm_frames() }
   proved require if phase is :storm(raging) | :landfall(some(raging)) {
-    is_earned(raging.kind, @counted)
+    is_earned(raging.kind, @rounds.counted)
   }
 
-  proved require @left_behind is none or phase is :watch(_)
+  proved require @rounds.left_behind is none or phase is :watch(_)
 
-  self = Voyage {
-    phase,
-    counted: @counted,
-    counted_before: @counted_before,
-    finished: @finished,
-    left_behind: @left_behind,
-  }
+  self = Voyage { phase, rounds: @rounds }
 }

@@ -61,8 +61,8 @@ test "a voyage draws eight sparks each way in each sea, and records each as it w
   var ship = on_first_watch()
   ship.stand_watches(Eye { lead: 60 })
   expect ship.drawn.size == 48
-  expect ship.voyage.counted.map(stood => stood.sea) == [:swell, :breeze, :gale]
-  for stood in ship.voyage.counted {
+  expect ship.voyage.rounds.counted.map(stood => stood.sea) == [:swell, :breeze, :gale]
+  for stood in ship.voyage.rounds.counted {
     for (heading, answers) in [(-1, stood.leftward), (1, stood.rightward)] {
       frames = ship.drawn
         .map(flash => flash.frame)
@@ -184,13 +184,13 @@ fn at_landfall(eye: Eye) -> Ship {
 test "three rounds count, and each reading has every answer so far" {
   var ship = at_landfall(Eye { lead: 60 })
   for round in 2..=3 {
-    before = copy ship.voyage.counted
+    before = copy ship.voyage.rounds.counted
     ship.voyage.stay_out()
     expect ship.voyage.further_round() == round and not ship.voyage.has_answers_to_lose()
     ship.stand_watches(Eye { lead: 60 })
     expect ship.voyage.phase is :storm_warning and not ship.voyage.can_stay_out()
-    expect ship.voyage.counted_before == before
-    expect findings.of(ship.voyage.counted)?.sparks == 48 * round
+    expect ship.voyage.rounds.counted_before == before
+    expect findings.of(ship.voyage.rounds.counted)?.sparks == 48 * round
     ship.voyage.skip_storm()
     expect ship.voyage.phase is :landfall(none) and ship.voyage.can_stay_out() == (round == 2)
   }
@@ -340,7 +340,7 @@ test "whatever happens on the way, the voyage can be finished" (mishaps: List<Mi
   ship.voyage.toggle_pause()
   if ship.voyage.is_paused { ship.voyage.toggle_pause() }
   ship.stand_watches(Eye {})
-  expect ship.voyage.counted.map(stood => stood.sea) == [:swell, :breeze, :gale]
+  expect ship.voyage.rounds.counted.map(stood => stood.sea) == [:swell, :breeze, :gale]
 }
 
 // The model is the sides that were pressed, in order, and whether the last of them is still open.

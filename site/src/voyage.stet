@@ -6,6 +6,7 @@ import ./practice { Lesson, SparkIndex }
 import ./rounds { Rounds, goes_on_from, rounds_in }
 import ./stage { Aims, Cue, Flash, Frame }
 import ./storm { Kind, Storm }
+import ./storm_choice { is_earned, is_from_gale }
 import ./swing { Heading, Sea, longest_step_ms }
 import ./watch { RoundNumber, Watch }
 
@@ -91,29 +92,6 @@ spec fn comes_after(phase: Phase, rounds: Rounds) -> Bool {
     :storm(raging) => finished.is_empty() and is_from_gale(raging, counted)
     :landfall(some(past)) => finished.is_empty() and is_from_gale(past, counted) and past.is_over()
   }
-}
-
-spec fn is_from_gale(raging: Storm, counted: [Watch]) -> Bool {
-  counted.size == 3 and raging.reading.sea == :gale and counted[2].reading() == some(raging.reading)
-}
-
-// A storm only passes for fitted if the answers were read and the gale agrees with their lead, and
-// any other that has gaps gives the true reason why not. One-sided answers give it no gaps.
-spec fn is_earned(kind: Kind, counted: [Watch]) -> Bool {
-  findings.of(counted) is some(found) and match kind {
-    :fitted =>
-      found.verdict() is :ahead | :behind | :no_clear_lead and gale_agrees(counted, found.lead_ms)
-    :gale_disagreed => found.verdict() is :ahead | :behind | :no_clear_lead
-      and not gale_agrees(counted, found.lead_ms)
-    :answers_mixed => found.verdict() == :mixed
-    :no_gaps => true
-  }
-}
-
-spec fn gale_agrees(counted: [Watch], lead_ms: Int) -> Bool {
-  counted.size == 3
-    and counted[2].reading() is some(gale)
-    and (gale.lead_ms() - lead_ms).abs() <= 30
 }
 
 // The record: the answers so far for one sea and direction, with those of an unfinished round.
@@ -281,27 +259,7 @@ pub fn Voyage.skip_practice(edit self) {
   if @phase is :instructions | :lesson(_) { @enter(:briefing(:swell)) }
 }
 
-// The storm that follows the watches. The only other that may be watched is one with no gaps.
-pub fn Voyage.own_storm(self) -> Kind {
-  // It's as good a fit as the answers have earned, and no worse.
-  claim is_earned(result, @rounds.counted)
-  claim (result == :fitted) == is_earned(:fitted, @rounds.counted)
-  claim (result == :no_gaps) == (findings.of(@rounds.counted)?.verdict() == :one_sided)
-
-  // The reading says that the gale disagreed just when its storm does.
-  claim findings.of(@rounds.counted)?.gale_disagreed() == (result == :gale_disagreed)
-
-  found = findings.of(@rounds.counted) else panic("a storm comes after the watches")
-  match found.verdict() {
-    :ahead | :behind | :no_clear_lead => if found.gale_disagreed() {
-      :gale_disagreed
-    } else {
-      :fitted
-    }
-    :mixed => :answers_mixed
-    :one_sided => :no_gaps
-  }
-}
+pub fn Voyage.own_storm(self) -> Kind { storm_choice.own_kind(@rounds) }
 
 // Frozen frames that are called fitted bear out the reading below them. Half the difference of a
 // rightward and a leftward spark's offsets is how far ahead they were on average.
@@ -320,7 +278,6 @@ pub proof fn fitted_frames_bear_out_reading(trip: Voyage, leftward: Flash, right
   }
 }
 
-// The storm has the last watch's sea, since that's the speed at which its offsets were found.
 pub fn Voyage.raise_storm(edit self, kind: Kind) {
   claim if old @phase is :storm_warning | :landfall(_)
       and (kind == :no_gaps or kind == old @own_storm()) {
@@ -328,9 +285,7 @@ pub fn Voyage.raise_storm(edit self, kind: Kind) {
   }
 
   if @phase is not :storm_warning | :landfall(_) { return }
-  if kind != @own_storm() and kind != :no_gaps { return }
-  reading = @rounds.counted.last()?.reading() else panic("a storm comes after the watches")
-  @enter(:storm(Storm(kind, reading)))
+  if storm_choice.raise(kind, @rounds) is some(raging) { @enter(:storm(raging)) }
 }
 
 // This waits for no frame, since a picture that stutters can hold up a storm for ever.

@@ -111,7 +111,7 @@ action ask_to_start_over() {
 fn prompt() -> Str {
   if game.trip.is_paused { return "Paused." }
   if game.trip.is_asking() { return "Which side of the lamp was the spark?" }
-  if game.trip.has_stuttered { return "The picture stuttered. Waiting for a smooth pass." }
+  if game.trip.lookout.has_stuttered { return "The picture stuttered. Waiting for a smooth pass." }
   "Keep your eyes on the star."
 }
 

@@ -1,13 +1,13 @@
 // The whole visit, from the first screen to the last.
 import ./estimate { Answer, Side }
 import ./findings
-import ./lookout { Lookout, rest_ms, settle_ms }
+import ./lookout { Lookout }
 import ./practice { Lesson, SparkIndex }
 import ./rounds { Rounds, goes_on_from, rounds_in }
 import ./stage { Aims, Cue, Flash, Frame }
 import ./storm { Kind, Storm }
 import ./storm_choice { is_earned, is_from_gale }
-import ./swing { Heading, Sea, longest_step_ms }
+import ./swing { Heading, Sea }
 import ./watch { RoundNumber, Watch }
 
 pub type Phase =
@@ -29,11 +29,7 @@ pub type Voyage {
   // This screen has come up because a further round was too one-sided.
   pub readonly was_one_sided: Bool = false,
   pub readonly is_paused: Bool = false,
-  // The picture has stalled since the last question.
-  pub readonly has_stuttered: Bool = false,
-  lookout: Lookout = :resting(settle_ms),
-  // The direction of the latest answer, for as long as that answer can be changed.
-  changeable: Heading? = none,
+  pub readonly lookout: Lookout = Lookout(),
 }
   claim comes_after(@phase, @rounds)
   claim if @was_one_sided { @phase is :landfall(_) }
@@ -47,25 +43,27 @@ pub type Voyage {
       and is_earned(past.kind, @rounds.counted)
   }
   // No spark is awaited or held during a pause, or while there's something to read.
-  claim if @is_paused or not @is_underway() { @lookout is :resting(_) }
-  claim if @phase is :storm(_) { @lookout is not :asking(_) }
+  claim if @is_paused or not @is_underway() { @lookout.gaze is :resting(_) }
+  claim if @phase is :storm(_) { @lookout.gaze is not :asking(_) }
   // A spark that's awaited or held is one that this phase wants, so its answer won't be refused.
-  claim if @lookout is :watching(aims) { aims == @aims() }
+  claim if @lookout.gaze is :watching(aims) { aims == @aims() }
   claim if @lookout.flash() is some(flash) { Cue { sea: @sea(), aims: @aims() }.asks_for(flash) }
-  // An answer can only be changed in its own watch, before any pause or further spark.
-  claim if @changeable is some(heading) {
+  // An answer can only be changed in its own watch, before any pause.
+  claim if @lookout.changeable is some(heading) {
     @phase is :watch(stood) and stood.last_answer(heading) is not none
   }
-  claim if @is_paused or @lookout.flash() is not none { @changeable is none }
+  claim if @is_paused { @lookout.changeable is none }
   // An answer that's final stays so.
   claim every method except [answer, count_answer] {
-    @changeable is none or @changeable == old @changeable
+    @lookout.changeable is none or @lookout.changeable == old @lookout.changeable
   }
   // Only a press changes the record, and only a frame brings a spark or a question.
   claim every method except [answer, count_answer, change_answer, go_back] {
     has_same_answers(self, old self)
   }
-  claim every method except [see] { @lookout is :resting(_) or identical(@lookout, old @lookout) }
+  claim every method except [see] {
+    @lookout.gaze is :resting(_) or identical(@lookout.gaze, old @lookout.gaze)
+  }
   // Only the answer that finishes a round changes the reading.
   claim every method except [answer, count_answer] { has_same_reading(self, old self) }
   // The frames to come back to last for as long as the round does.
@@ -145,7 +143,7 @@ pub fn Voyage.sea(self) -> Sea {
 // Whether the player should have their eyes on the sky, and not on something to read.
 pub fn Voyage.is_underway(self) -> Bool { @phase is :practice(_) | :watch(_) | :storm(_) }
 
-pub fn Voyage.is_asking(self) -> Bool { @lookout is :asking(_) }
+pub fn Voyage.is_asking(self) -> Bool { @lookout.gaze is :asking(_) }
 
 // The number of the round that's being stood, unless that's the first.
 pub fn Voyage.further_round(self) -> RoundNumber? {
@@ -169,7 +167,7 @@ pub fn Voyage.has_answers_to_lose(self) -> Bool {
 }
 
 pub fn Voyage.cue(self) -> Cue {
-  aims = if @lookout is :watching(wanted) { wanted } else { Aims {} }
+  aims = if @lookout.gaze is :watching(wanted) { wanted } else { Aims {} }
   Cue { sea: @sea(), aims, is_still: @is_paused }
 }
 
@@ -179,13 +177,13 @@ pub fn Voyage.see(edit self, frame: Frame) {
   require frame.follows(@cue())
 
   // Each spark becomes the one that's judged, so that's always the last that was shown.
-  claim if frame.flash() is some(flash) { identical(@lookout, :glimpsed(flash)) }
+  claim if frame.flash() is some(flash) { identical(@lookout.gaze, :glimpsed(flash)) }
   claim if frame.spark is none and @lookout.flash() is some(flash) {
     identical(some(flash), old @lookout.flash())
   }
 
   // A spark is asked about once 200 ms have gone by, and is dropped if a frame is late before then.
-  claim if old @lookout is :glimpsed(flash) {
+  claim if old @lookout.gaze is :glimpsed(flash) {
     if frame.is_late {
       @lookout.flash() is none
     } else if @phase is :practice(_) | :watch(_) {
@@ -197,7 +195,7 @@ pub fn Voyage.see(edit self, frame: Frame) {
 
   // A storm keeps the spark that was last shown, just when a watch would have asked about it.
   claim if old @phase is :storm(_)
-      and old @lookout is :glimpsed(flash)
+      and old @lookout.gaze is :glimpsed(flash)
       and not frame.is_late
       and frame.clock - flash.frame.clock >= 200 {
     @storm_frames() == old @storm_frames() + [flash] and @lookout.flash() is none
@@ -206,24 +204,21 @@ pub fn Voyage.see(edit self, frame: Frame) {
   }
 
   // A spark makes an answer final, whatever becomes of that spark. No other frame does.
-  claim if frame.spark is not none { @changeable is none }
-  claim if frame.spark is none and old @changeable is not none {
+  claim if frame.spark is not none { @lookout.changeable is none }
+  claim if frame.spark is none and old @lookout.changeable is not none {
     is_same_but_for_wait(self, old self)
   }
 
   if @is_paused or not @is_underway() { return }
-  if @lookout.is_upset_by(frame) { @has_stuttered = true }
   @lookout = @lookout.after(frame, () => @aims())
-  if @lookout is :asking(_) { @has_stuttered = false }
-  if frame.spark is not none { @changeable = none }
 
   // A storm keeps each spark in place of asking about it, and ends a moment after the last one.
-  if edit @phase is :storm(raging) and @lookout is :asking(flash) {
+  if edit @phase is :storm(raging) and @lookout.gaze is :asking(flash) {
     raging.record(flash)
-    @lookout = :resting(2 * rest_ms)
+    @lookout.rest_in_storm()
   }
 
-  if @phase is :storm(raging) and raging.is_over() and @lookout is :watching(_) {
+  if @phase is :storm(raging) and raging.is_over() and @lookout.gaze is :watching(_) {
     @enter(:landfall(raging))
   }
 }
@@ -310,7 +305,7 @@ pub fn Voyage.answer(edit self, said: Side) {
   // In a watch, the side that's pressed is added once, with the spark's own sea, direction and
   // offset. Nothing else in the record changes, and in practice nothing does. The exception is the
   // answer that ends a one-sided further round.
-  claim if old @phase is :watch(_) and old @lookout is :asking(flash) {
+  claim if old @phase is :watch(_) and old @lookout.gaze is :asking(flash) {
     @was_one_sided or every sea: Sea {
       every heading: Heading {
         if sea == flash.sea() and heading == flash.heading() {
@@ -338,16 +333,16 @@ pub fn Voyage.answer(edit self, said: Side) {
   }
 
   // The answer can be changed just when its watch goes on.
-  claim if old @lookout is :asking(flash) {
+  claim if old @lookout.gaze is :asking(flash) {
     if old @phase is :watch(stood) and stood.answered() < 15 {
-      @changeable == flash.heading()
+      @lookout.changeable == flash.heading()
     } else {
-      @changeable is none
+      @lookout.changeable is none
     }
   }
 
-  :asking(flash) = @lookout else return
-  @lookout = :resting(rest_ms)
+  :asking(flash) = @lookout.gaze else return
+  @lookout.rest()
   match @phase {
     :practice(index) => @enter(:lesson(Lesson { index, flash, said }))
     :watch(stood) => @count_answer(stood, flash, said)
@@ -356,13 +351,13 @@ pub fn Voyage.answer(edit self, said: Side) {
 }
 
 fn Voyage.count_answer(edit self, take stood: Watch, flash: Flash, said: Side) {
-  proved require identical(@phase, :watch(stood)) and @lookout is :resting(_)
+  proved require identical(@phase, :watch(stood)) and @lookout.gaze is :resting(_)
   proved require not @is_paused and Cue { sea: stood.sea, aims: stood.aims() }.asks_for(flash)
 
   stood.record(flash, said)
   if stood.reading() is none {
     @phase = :watch(stood)
-    @changeable = flash.heading()
+    @lookout.allow_change(flash.heading())
     return
   }
 
@@ -382,9 +377,10 @@ fn Voyage.count_answer(edit self, take stood: Watch, flash: Flash, said: Side) {
 }
 
 pub fn Voyage.can_change_to(self, said: Side) -> Bool {
-  claim result == (@changeable is some(heading) and @answers(@sea(), heading).last()?.said != said)
+  claim result
+    == (@lookout.changeable is some(heading) and @answers(@sea(), heading).last()?.said != said)
 
-  (:watch(stood), some(heading)) = (@phase, @changeable) else return false
+  (:watch(stood), some(heading)) = (@phase, @lookout.changeable) else return false
   stood.last_answer(heading)?.said != said
 }
 
@@ -393,7 +389,7 @@ pub fn Voyage.change_answer(edit self, said: Side) {
   claim if not old @can_change_to(said) { identical(self, old self) }
 
   // The latest answer gets the side that's pressed, and keeps its offset. No other is touched.
-  claim if old @changeable is some(changed) {
+  claim if old @lookout.changeable is some(changed) {
     every sea: Sea {
       every heading: Heading {
         before = old @answers(sea, heading)
@@ -408,15 +404,15 @@ pub fn Voyage.change_answer(edit self, said: Side) {
   }
 
   // The eye gets half a second to find the star, and the answer can be changed again.
-  claim if old @can_change_to(said) { @lookout is :resting(500) }
-  claim @changeable == old @changeable
+  claim if old @can_change_to(said) { @lookout.gaze is :resting(500) }
+  claim @lookout.changeable == old @lookout.changeable
 
   if not @can_change_to(said) { return }
-  if edit @phase is :watch(stood) and @changeable is some(heading) {
+  if edit @phase is :watch(stood) and @lookout.changeable is some(heading) {
     stood.change_last_answer(heading, said)
   }
 
-  @lookout = :resting(rest_ms)
+  @lookout.rest()
 }
 
 fn after_answer(take trip: Voyage, said: Side) -> Voyage {
@@ -433,7 +429,7 @@ fn after_change(take trip: Voyage, said: Side) -> Voyage {
 spec fn is_same_but_for_wait(one: Voyage, other: Voyage) -> Bool {
   identical(one.phase, other.phase)
     and identical(one.rounds, other.rounds)
-    and one.changeable == other.changeable
+    and one.lookout.changeable == other.lookout.changeable
 }
 
 // However late a slip is put right, the voyage is what it would have been with that side pressed
@@ -492,27 +488,22 @@ pub fn Voyage.go_back(edit self) {
 pub fn Voyage.pass(edit self) {
   claim if old @is_asking() { @lookout.flash() is none } else { identical(self, old self) }
 
-  if @is_asking() { @lookout = :resting(rest_ms) }
+  if @is_asking() { @lookout.rest() }
 }
 
-// Neither a question nor the chance to change an answer outlasts a pause, since the spark will have
-// been forgotten.
 pub fn Voyage.toggle_pause(edit self) {
-  claim @is_paused != old @is_paused and @lookout.flash() is none and @changeable is none
+  claim @is_paused != old @is_paused and @lookout.flash() is none and @lookout.changeable is none
 
   @is_paused = not @is_paused
-  @lookout = :resting(settle_ms)
-  @changeable = none
+  @lookout.interrupt()
 }
 
-// Nor do they outlast a look at another tab. The first frame after that counts up to one step of
-// the time away, so the rest is longer by that much.
+// For when the tab is hidden or shown.
 pub fn Voyage.look_away(edit self) {
-  claim @lookout.flash() is none and @changeable is none
+  claim @lookout.flash() is none and @lookout.changeable is none
   claim identical(@phase, old @phase) and @is_paused == old @is_paused
 
-  @lookout = :resting(settle_ms + longest_step_ms)
-  @changeable = none
+  @lookout.look_away()
 }
 
 fn Voyage.enter(edit self, take phase: Phase) {

@@ -106,9 +106,9 @@ test "a spark that's followed by a stall isn't asked about" {
   var ship = on_first_watch()
   _ = ship.next_flash()
   ship.tick(300)
-  expect ship.voyage.has_stuttered and not ship.voyage.is_asking()
+  expect ship.voyage.lookout.has_stuttered and not ship.voyage.is_asking()
   _ = ship.next_question()
-  expect not ship.voyage.has_stuttered and ship.answered() == 0
+  expect not ship.voyage.lookout.has_stuttered and ship.answered() == 0
 }
 
 test "a pause stops the ship and drops the question" {
@@ -296,7 +296,7 @@ test "an answer can still be changed after a stall that comes before the next sp
   while ship.voyage.cue().aims == Aims {} { ship.tick() }
   ship.tick(300)
   ship.voyage.change_answer(:right)
-  expect ship.voyage.has_stuttered and ship.sides() == [:right]
+  expect ship.voyage.lookout.has_stuttered and ship.sides() == [:right]
 }
 
 // None comes during a pause or a question.

@@ -76,6 +76,12 @@ pub proof fn change_is_as_if_first(asked: Voyage, slip: Side, later: Voyage, sai
   require asked.phase is :watch(stood) and stood.answered() < 15 and asked.is_asking()
   require is_same_but_for_wait(later, after_answer(asked, slip))
   claim is_same_but_for_wait(after_change(later, said), after_answer(asked, said))
+
+  if after_change(later, said).phase is :watch(changed)
+      and after_answer(asked, said).phase is :watch(sure) {
+    prove changed.leftward == sure.leftward
+    prove changed.rightward == sure.rightward
+  }
 }
 
 // Frozen frames that are called fitted bear out the reading below them. Half the difference of a
